@@ -1,0 +1,3 @@
+# rangefilter
+
+An approximate membership filter for ranges of integer keys, as a Stet package.
