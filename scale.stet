@@ -1,0 +1,104 @@
+// One scale of a filter. It cuts the integers into aligned blocks of 2^shift keys, and keeps the
+// blocks that hold a key in a Bloom filter. A block is named by its keys' leading bits, its prefix.
+
+pub const word_bits = 64
+
+// 2^62 is the widest block whose width is an Int.
+pub const max_shift = 62
+
+// Each hash costs a memory access, and 16 already reach one false hit in 65,000.
+pub const max_hashes = 16
+
+// This is the most items that a List can hold.
+pub const max_words = 1 << 48
+
+pub type Shift = Int where 0 <= it <= max_shift
+pub type HashCount = Int where 1 <= it <= max_hashes
+pub type WordCount = Int where 1 <= it <= max_words
+
+// All that decides which bits a key sets.
+pub data Shape { shift: Shift, word_count: WordCount, hash_count: HashCount }
+
+pub type Scale { pub readonly shape: Shape, pub readonly words: List<u64> }
+  where words.size == shape.word_count
+
+pub fn Scale.new(shape: Shape) -> Scale {
+  claim result.shape == shape
+  claim every key: Int { not result.holds(key) }
+
+  Scale { shape, words: List.filled(shape.word_count, u64(0)) }
+}
+
+// Makes one probe. It's false only if no key was added to the block that this key is in.
+pub fn Scale.has(self, key: Int) -> Bool {
+  claim result == @holds(key)
+
+  prefix = key >> @shape.shift
+  for round in 0..@shape.hash_count {
+    invariant every done in 0..round { is_set(@words, @shape.spot(prefix, done)) }
+
+    spot = @shape.spot(prefix, round)
+    if @words[spot.word] & spot.mask == 0 { return false }
+  }
+
+  true
+}
+
+pub fn Scale.add(edit self, key: Int) {
+  claim @shape == old @shape
+  claim @holds(key)
+  claim every other: Int {
+    if (old self).holds(other) { @holds(other) }
+  }
+
+  prefix = key >> @shape.shift
+  for round in 0..@shape.hash_count {
+    invariant @shape == old @shape and covers(@words, old @words)
+    invariant every done in 0..round { is_set(@words, @shape.spot(prefix, done)) }
+
+    set(edit @words, @shape.spot(prefix, round))
+  }
+}
+
+// Whether all the bits of this key's block are set.
+pub spec fn Scale.holds(self, key: Int) -> Bool {
+  every round in 0..@shape.hash_count { is_set(@words, @shape.spot(key >> @shape.shift, round)) }
+}
+
+// One bit of a scale.
+data Spot { word: Size, mask: u64 }
+
+fn set(edit words: [u64], spot: Spot) {
+  require spot.word < words.size, spot.mask != 0
+  claim is_set(words, spot) and covers(words, old words)
+
+  words[spot.word] |= spot.mask
+}
+
+spec fn is_set(words: [u64], spot: Spot) -> Bool {
+  spot.word < words.size and words[spot.word] & spot.mask != 0
+}
+
+// Whether every bit that's set in `earlier` is set in `words`.
+spec fn covers(words: [u64], earlier: [u64]) -> Bool {
+  every spot: Spot {
+    if is_set(earlier, spot) { is_set(words, spot) }
+  }
+}
+
+// The shift is hashed too, so that a false hit at one scale says nothing about the next.
+fn Shape.spot(self, prefix: Int, round: Int) -> Spot {
+  require 0 <= round < max_hashes
+  claim result.word < @word_count and result.mask != 0
+
+  salt = u64(@shift * max_hashes + round + 1) *% 0xd1b5_4a32_d192_ed03
+  hash = mix(u64.wrap(prefix) *% 0x9e37_79b9_7f4a_7c15 +% salt)
+  Spot { word: Int(hash.mul_high(u64(@word_count))), mask: u64(1) << Int(hash & 63) }
+}
+
+// The finalizer of SplitMix64, in which each bit of the input affects every bit of the result.
+fn mix(seed: u64) -> u64 {
+  first = (seed ^ (seed >> 30)) *% 0xbf58_476d_1ce4_e5b9
+  second = (first ^ (first >> 27)) *% 0x94d0_49bb_1331_11eb
+  second ^ (second >> 31)
+}
