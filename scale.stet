@@ -19,6 +19,13 @@ pub type WordCount = Int where 1 <= it <= max_words
 // All that decides which bits a key sets.
 pub data Shape { shift: Shift, word_count: WordCount, hash_count: HashCount }
 
+// Returns the last key of the block that this key is in.
+pub fn Shape.block_end(self, key: Int) -> Int {
+  claim result >= key
+
+  key | ((1 << @shift) - 1)
+}
+
 pub type Scale { pub readonly shape: Shape, pub readonly words: List<u64> }
   where words.size == shape.word_count
 
@@ -63,6 +70,25 @@ pub fn Scale.add(edit self, key: Int) {
 // Whether all the bits of this key's block are set.
 pub spec fn Scale.holds(self, key: Int) -> Bool {
   every round in 0..@shape.hash_count { is_set(@words, @shape.spot(key >> @shape.shift, round)) }
+}
+
+// A probe of one key speaks for the rest of its block.
+pub proof fn block_is_uniform(layer: Scale, key: Int) {
+  claim every other: Int {
+    if key <= other <= layer.shape.block_end(key) { layer.holds(other) == layer.holds(key) }
+  } by {
+    block_shares_prefix(layer.shape, key, other)
+  }
+}
+
+proof fn block_shares_prefix(shape: Shape, key: Int, other: Int) {
+  require key <= other <= shape.block_end(key)
+  claim other >> shape.shift == key >> shape.shift by bits
+}
+
+pub proof fn blocks_nest(coarse: Shape, fine: Shape, key: Int) {
+  require coarse.shift >= fine.shift
+  claim coarse.block_end(key) >= fine.block_end(key) by bits
 }
 
 // One bit of a scale.

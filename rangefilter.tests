@@ -1,0 +1,101 @@
+const lowest = Int.min_value()
+const highest = Int.max_value()
+
+// Its scales are so large that a few keys leave no false hits.
+fn roomy_filter(shifts: [scale.Shift], keys: [Int]) -> Filter {
+  var filter =
+    Filter.of_shapes(shifts.map(shift => Shape { shift, word_count: 256, hash_count: 4 }))
+  for key in keys { filter.add(key) }
+  filter
+}
+
+test "a range is empty unless it holds a key, and both ends count" {
+  filter = roomy_filter([6, 3, 0], [-70, 100])
+  expect filter.query(-69, 99) == :empty
+  expect filter.query(-70, 99) == :possibly_occupied(:matched(-70))
+  expect filter.query(-69, 100) == :possibly_occupied(:matched(100))
+  expect filter.query(100, 100) == :possibly_occupied(:matched(100))
+  expect filter.query(101, 101) == :empty
+}
+
+test "a hit is checked at finer scales, and a miss skips its whole block" {
+  filter = roomy_filter([4, 2, 0], [21])
+
+  // 0..15 misses, 16..31 hits, 16..19 misses, 20..23 hits and 20 misses.
+  expect filter.search(0, 20) == Search { answer: :empty, probes: 5 }
+
+  // 16..31 and 20..23 hit, and then 22, 23, 24..27, 28..31 and 32..47 miss.
+  expect filter.search(22, 47) == Search { answer: :empty, probes: 7 }
+}
+
+test "keys that share a block of the finest scale can't be told apart" {
+  filter = roomy_filter([4], [21])
+  expect filter.query(22, 40) == :possibly_occupied(:matched(22))
+  expect filter.query(32, 40) == :empty
+}
+
+test "a query that runs out of probes says so, and how far it got" {
+  filter = roomy_filter([4, 2, 0], [21])
+  expect filter.query(0, 20, max_probes: 5) == :empty
+  expect filter.query(0, 20, max_probes: 4) == :possibly_occupied(:out_of_probes(20))
+  expect filter.query(0, 20, max_probes: 0) == :possibly_occupied(:out_of_probes(0))
+  expect filter.query(lowest, highest) == :possibly_occupied(:out_of_probes(lowest + 16 * 1024))
+}
+
+test "the lowest and highest integers are keys like any other" {
+  expect roomy_filter([62, 0], []).search(lowest, highest) == Search { answer: :empty, probes: 4 }
+  filter = roomy_filter([62, 54, 46, 38, 30, 22, 14, 7, 0], [lowest, highest])
+  expect filter.query(lowest, highest) == :possibly_occupied(:matched(lowest))
+  expect filter.query(lowest + 1, highest - 1, max_probes: 5000) == :empty
+  expect filter.query(0, highest, max_probes: 5000) == :possibly_occupied(:matched(highest))
+}
+
+test "a range whose ends are swapped is refused" {
+  expect roomy_filter([0], [5]).query(9, 1) fails ReversedRange { low: 9, high: 1 }
+}
+
+// Its scales are so small that false hits are common. Bit n of `shifts` asks for a shift of n.
+fn cramped_filter(shifts: u8, keys: [Int]) -> Filter {
+  var shapes = List<Shape>()
+  for shift in reverse 0..8 {
+    if (shifts >> shift) & 1 == 1 or shifts == 0 {
+      shapes.push(Shape { shift, word_count: 1, hash_count: 1 + shift % 3 })
+    }
+  }
+
+  var filter = Filter.of_shapes(shapes)
+  for key in keys { filter.add(key) }
+  filter
+}
+
+// The plain version of a query, which tries each key of the range at every scale.
+fn plain_query(filter: Filter, low: Int, high: Int) -> Answer {
+  for key in low..=high {
+    if filter.layers.all(layer => layer.has(key)) { return :possibly_occupied(:matched(key)) }
+  }
+
+  :empty
+}
+
+test "a query agrees with trying each key" (shifts: u8, offsets: [i8], a: i8, b: i8) {
+  center = each(0, 1000, lowest + 128, highest - 127)
+  keys = offsets.map(offset => center + Int(offset))
+  (low, high) = (center + Int(min(a, b)), center + Int(max(a, b)))
+  filter = cramped_filter(shifts, keys)
+  answer = filter.query(low, high)
+  expect answer == plain_query(filter, low, high)
+  if keys.any(key => low <= key <= high) { expect answer != :empty }
+}
+
+test "a query can be carried on from where it ran out" (shifts: u8, keys: [i8], a: i8, b: i8) {
+  filter = cramped_filter(shifts, keys.map(key => Int(key)))
+  (low, high) = (Int(min(a, b)), Int(max(a, b)))
+
+  // With a probe for each scale, a query always gets past its first key.
+  var answer = filter.query(low, high, filter.layers.size)
+  while answer is :possibly_occupied(:out_of_probes(next)) {
+    answer = filter.query(next, high, filter.layers.size)
+  }
+
+  expect answer == plain_query(filter, low, high)
+}
