@@ -22,6 +22,9 @@ pub data Search { answer: Answer, probes: Size }
 
 pub data ReversedRange { low: Int, high: Int }
 
+// Two filters can't be merged, because they divided their bits differently.
+pub data DifferentScales {}
+
 // The scales run from the coarsest to the finest.
 pub type Filter { layers: List<Scale> }
   claim @layers.size >= 1
@@ -48,6 +51,23 @@ pub fn Filter.add(edit self, key: Int) {
 
   for edit layer in @layers { layer.add(key) }
 }
+
+// Adds all of another filter's keys. The two must have the same scales, as they do if they were
+// made from the same arguments.
+pub fn Filter.merge(edit self, other: Filter) fails DifferentScales {
+  claim fails == ((old self).shapes() != other.shapes())
+  claim if fails { identical(self, old self) }
+  claim if succeeds {
+    every key: Int {
+      if (old self).admits(key) or other.admits(key) { @admits(key) }
+    }
+  }
+
+  if @shapes() != other.shapes() { fail DifferentScales {} }
+  for at in 0..@layers.size { @layers[at].merge(other.layers[at]) }
+}
+
+fn Filter.shapes(self) -> List<Shape> { @layers.map(layer => layer.shape) }
 
 // Says whether any added key may lie from `low` to `high`, both included. A probe is one lookup of
 // one block at one scale.

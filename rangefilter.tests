@@ -99,3 +99,32 @@ test "a query can be carried on from where it ran out" (shifts: u8, keys: [i8], 
 
   expect answer == plain_query(filter, low, high)
 }
+
+test "merging gives the filter that adding all the keys would" (shifts: u8, a: [Int], b: [Int]) {
+  var merged = cramped_filter(shifts, a)
+  merged.merge(cramped_filter(shifts, b))
+  expect merged == cramped_filter(shifts, a + b)
+  for key in a + b {
+    expect merged.query(key, key) == :possibly_occupied(:matched(key))
+  }
+}
+
+test "a merge with different scales is refused, and changes nothing" {
+  coarse = Shape { shift: 4, word_count: 2, hash_count: 1 }
+  fine = Shape { shift: 0, word_count: 2, hash_count: 3 }
+  var other = Filter.of_shapes(
+    each(
+      List.filled(1, coarse),
+      [coarse, Shape { ..fine, shift: 1 }],
+      [coarse, Shape { ..fine, word_count: 3 }],
+      [coarse, Shape { ..fine, hash_count: 2 }],
+    )
+  )
+
+  other.add(500)
+  var filter = Filter.of_shapes([coarse, fine])
+  filter.add(7)
+  before = filter
+  expect filter.merge(other) fails DifferentScales {}
+  expect filter == before
+}

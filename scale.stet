@@ -67,6 +67,16 @@ pub fn Scale.add(edit self, key: Int) {
   }
 }
 
+pub fn Scale.merge(edit self, other: Scale) {
+  require @shape == other.shape
+  claim @shape == old @shape
+  claim every key: Int {
+    if (old self).holds(key) or other.holds(key) { @holds(key) }
+  }
+
+  set_all(edit @words, other.words)
+}
+
 // Whether all the bits of this key's block are set.
 pub spec fn Scale.holds(self, key: Int) -> Bool {
   every round in 0..@shape.hash_count { is_set(@words, @shape.spot(key >> @shape.shift, round)) }
@@ -99,6 +109,13 @@ fn set(edit words: [u64], spot: Spot) {
   claim is_set(words, spot) and covers(words, old words)
 
   words[spot.word] |= spot.mask
+}
+
+fn set_all(edit words: [u64], others: [u64]) {
+  require words.size == others.size
+  claim covers(words, old words) and covers(words, others)
+
+  for at in 0..words.size { words[at] |= others[at] }
 }
 
 spec fn is_set(words: [u64], spot: Spot) -> Bool {
