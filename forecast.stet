@@ -1,0 +1,152 @@
+// Estimates what a division of the bits would cost the expected queries, in false hits and probes.
+// It only guides the planner, so a poor estimate can't make a filter miss a key.
+//
+// It looks at queries of empty ranges, and takes a cautious view of the keys: each has a prefix of
+// its own at every scale, and the nearest ones are only a few query widths away.
+
+import ./scale { HashCount, Shift, max_hashes, max_shift, word_bits }
+
+pub const default_max_probes = 1024
+
+// A false hit, which may lead to a disk read, is counted as this many probes.
+const probes_per_false_hit = 8192.0
+
+// The chance of a key in a block that's about as wide as a query and sticks out past its end.
+const neighbor_chance = 0.25
+
+pub type Width = Int where it >= 1
+
+// How many words each shift gets. A shift with none isn't stored.
+pub type Division = [Size; max_shift + 1]
+
+// The samples whose widest possible block has this shift. `blocks` is how many such blocks one of
+// them overlaps on average, from 1 to 3, and `share` is their fraction of all the samples.
+data Band { shift: Shift, blocks: F64, share: F64 }
+
+// The bands run from the narrowest to the widest.
+pub type Workload { bands: List<Band>, key_count: F64, pub readonly widest_shift: Shift }
+
+pub fn Workload.new(widths: [Width], key_count: Int) -> Workload {
+  require widths.size >= 1, key_count >= 1
+
+  var counts = [0.0; max_shift + 1], blocks = [0.0; max_shift + 1]
+  for width in widths {
+    shift = width.bit_width() - 1
+    counts[shift] += 1.0
+    blocks[shift] += 1.0 + F64(width - 1) / F64(1 << shift)
+  }
+
+  var bands = List<Band>(), widest_shift: Shift = 0
+  for shift, count in counts {
+    if count == 0.0 { continue }
+    bands.push(Band { shift, blocks: blocks[shift] / count, share: count / F64(widths.size) })
+    widest_shift = shift
+  }
+
+  Workload { bands, key_count: F64(key_count), widest_shift }
+}
+
+// Returns the average cost of a query, where a false hit costs 1.
+pub fn Workload.cost(self, division: Division) -> F64 {
+  var column = Column {}, next_shift = 0, total = 0.0
+  for band in @bands {
+    while next_shift <= band.shift {
+      if next_shift > 0 { column = column.doubled(next_shift) }
+      if division[next_shift] > 0 {
+        column = column.probed(@false_hit_rate(division[next_shift]))
+      }
+
+      next_shift += 1
+    }
+
+    // Coarser scales are taken to be occupied, so each costs a probe and rules nothing out.
+    outlook = column.query(band)
+    probes = outlook.probes + F64(division[next_shift..].count(words => words > 0))
+    total += band.share * (outlook.passes + probes / probes_per_false_hit)
+  }
+
+  total
+}
+
+// A Bloom filter does best with ln 2 hashes for each bit that a key gets.
+pub fn Workload.hash_count(self, word_count: Size) -> HashCount {
+  (@bits_per_key(word_count) * 0.693).round().to_int_clamped(1, max_hashes)
+}
+
+fn Workload.false_hit_rate(self, word_count: Size) -> F64 {
+  hashes = @hash_count(word_count)
+  (1.0 - (-F64(hashes) / @bits_per_key(word_count)).exp()).powi(hashes)
+}
+
+fn Workload.bits_per_key(self, word_count: Size) -> F64 { F64(word_count * word_bits) / @key_count }
+
+// What to expect from searching some keys, none of which was added: the chance of failing to rule
+// them out, and the probes that it takes. With no scales, nothing is ruled out.
+data Outlook { passes: F64 = 1.0, probes: F64 = 0.0 }
+
+const nothing_to_search = Outlook { passes: 0.0, probes: 0.0 }
+
+// Searches `next` too, unless this search already found a hit.
+fn Outlook.then(self, next: Outlook) -> Outlook {
+  probes = @probes + (1.0 - @passes) * next.probes
+  if probes >= F64(default_max_probes) {
+    return Outlook { passes: 1.0, probes: F64(default_max_probes) }
+  }
+
+  Outlook { passes: @passes + (1.0 - @passes) * next.passes, probes }
+}
+
+// Makes one probe first, and only searches if that hits.
+fn Outlook.behind_probe(self, hit_chance: F64) -> Outlook {
+  Outlook { passes: hit_chance * @passes, probes: 1.0 + hit_chance * @probes }
+}
+
+fn Outlook.or_by_chance(self, chance: F64, other: Outlook) -> Outlook {
+  Outlook {
+    passes: @passes + chance * (other.passes - @passes),
+    probes: @probes + chance * (other.probes - @probes),
+  }
+}
+
+// The outlook for each kind of block of one width, given the scales that are no coarser than it.
+data Column {
+  // The block lies wholly inside the range.
+  inner: Outlook = Outlook {},
+  // The range ends in the block, and the rest of the block is empty too.
+  clear_edge: Outlook = Outlook {},
+  // The range ends in the block, and the rest of the block holds a key.
+  occupied_edge: Outlook = Outlook {},
+}
+
+// Returns the column for blocks of this shift, each of which is two of this column's blocks.
+fn Column.doubled(self, shift: Shift) -> Column {
+  // The half in which the range doesn't end is as likely to be inside it as outside.
+  clear_edge = @clear_edge.or_by_chance(0.5, @clear_edge.then(@inner))
+  occupied_edge = @occupied_edge.or_by_chance(0.5, @occupied_edge.then(@inner))
+
+  // The neighboring key is either in the half where the range ends, or in the one beyond it.
+  is_beyond = F64((1 << shift) / 2) / F64((1 << shift) - 1)
+  Column {
+    inner: @inner.then(@inner),
+    clear_edge,
+    occupied_edge: occupied_edge.or_by_chance(is_beyond, @clear_edge),
+  }
+}
+
+// Returns the column as it is when its blocks are stored as a scale.
+fn Column.probed(self, false_hit_rate: F64) -> Column {
+  Column {
+    inner: @inner.behind_probe(false_hit_rate),
+    clear_edge: @clear_edge.behind_probe(false_hit_rate),
+    occupied_edge: @occupied_edge.behind_probe(1.0),
+  }
+}
+
+// A query starts in one block, may end in a second, and may cover a third between them.
+fn Column.query(self, band: Band) -> Outlook {
+  // A block of one key can't stick out.
+  occupied_chance = neighbor_chance * (1.0 - 1.0 / F64(1 << band.shift))
+  edge = @clear_edge.or_by_chance(occupied_chance, @occupied_edge)
+  middle = nothing_to_search.or_by_chance(max(band.blocks - 2.0, 0.0), @inner)
+  edge.then(middle).then(nothing_to_search.or_by_chance(min(band.blocks - 1.0, 1.0), edge))
+}

@@ -1,0 +1,36 @@
+// With 64 keys, a scale's words are also its bits per key.
+fn cost_of(widths: [Width], scales: [(Shift, Size)]) -> F64 {
+  var division: Division = [0; max_shift + 1]
+  for (shift, bits_per_key) in scales { division[shift] = bits_per_key }
+  Workload(widths, 64).cost(division)
+}
+
+test "a query of one key costs a probe and a Bloom filter's textbook rate of false hits" {
+  expect Workload([1], 64).hash_count(10) == 7
+  expect (cost_of([1], [(0, 10)]) - (0.008194 + 1.0 / 8192.0)).abs() < 0.000001
+}
+
+test "with no scale as fine as the query, nothing is ruled out" {
+  expect cost_of([1, 100], []) == 1.0
+  expect cost_of([100], [(20, 10)]) > 1.0
+}
+
+test "a wide query is better served by coarse scales" {
+  expect cost_of([1 << 20], [(0, 16)]) > 1.0
+  expect cost_of([1 << 20], [(15, 10), (17, 3), (19, 3)]) < 0.1
+}
+
+test "a search that would outrun the probe budget counts as a false hit" {
+  expect cost_of([512], [(0, 100)]) < 0.1
+  expect cost_of([4096], [(0, 100)]) > 1.0
+}
+
+test "each sample counts equally, in any order" {
+  scales: List<(Shift, Size)> = [(0, 8), (3, 2), (6, 2)]
+  expected = (cost_of([1], scales) + 3.0 * cost_of([100], scales)) / 4.0
+  expect (cost_of([100, 1, 100, 100], scales) - expected).abs() < 0.000001
+}
+
+test "a cost is never negative, huge or NaN" (width: Width, scales: [(Shift, Size)]) {
+  expect 0.0 <= cost_of([width], scales) < 2.0
+}
