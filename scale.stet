@@ -19,6 +19,12 @@ pub type WordCount = Int where 1 <= it <= max_words
 // All that decides which bits a key sets.
 pub data Shape { shift: Shift, word_count: WordCount, hash_count: HashCount }
 
+pub spec fn is_coarsest_first(shapes: [Shape]) -> Bool {
+  every finer in 0..shapes.size {
+    every coarser in 0..finer { shapes[coarser].shift > shapes[finer].shift }
+  }
+}
+
 // Returns the last key of the block that this key is in.
 pub fn Shape.block_end(self, key: Int) -> Int {
   claim result >= key
