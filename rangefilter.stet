@@ -3,9 +3,20 @@
 
 pub module
 
-import ./scale { Scale, Shape }
+import ./forecast { Width, Workload }
+import ./plan
+import ./scale { Scale, Shape, word_bits }
 
-pub const default_max_probes = 1024
+// The bits are divided so that queries of the sample widths seldom need this many probes.
+pub const default_max_probes = forecast.default_max_probes
+
+// Bits are handed out in 64-bit words, so a budget has to cover one word, and no more words than a
+// List can hold.
+pub const min_budget_bits = word_bits
+pub const max_budget_bits = scale.max_words * word_bits
+
+// A caller who doesn't say how many keys to expect is taken to have allowed this much for each.
+const assumed_bits_per_key = 16
 
 pub type Answer = empty | possibly_occupied(Reason)
 
@@ -20,27 +31,98 @@ pub type Reason =
 // An answer, and how many probes it took.
 pub data Search { answer: Answer, probes: Size }
 
+// One scale of a filter, which records the aligned blocks of `block_width` keys that hold a key.
+pub data ScaleInfo { block_width: Int, bits: Size, hash_count: Size }
+
+// Why a filter couldn't be made.
+pub type BadPlan = budget_out_of_range(Int) | no_widths | width_below_one(Int) | keys_below_one(Int)
+
+BadPlan is Shown {
+  fn text(self) -> Text {
+    match self {
+      :budget_out_of_range(bits) =>
+        "the budget must be from {min_budget_bits} to {max_budget_bits} bits, but it's {bits}"
+      :no_widths => "at least one sample width is needed"
+      :width_below_one(width) => "a sample width must be at least 1, but one is {width}"
+      :keys_below_one(count) => "expected_keys must be at least 1, but it's {count}"
+    }
+  }
+}
+
 pub data ReversedRange { low: Int, high: Int }
+
+ReversedRange is Shown {
+  fn text(self) -> Text { "the range from {@low} to {@high} ends before it starts" }
+}
 
 // Two filters can't be merged, because they divided their bits differently.
 pub data DifferentScales {}
 
+DifferentScales is Shown {
+  fn text(self) -> Text { "filters with different scales can't be merged" }
+}
+
 // The scales run from the coarsest to the finest.
-pub type Filter { layers: List<Scale> }
+pub type Filter { layers: List<Scale>, pub readonly budget_bits: Size }
+  claim @stored_bits() <= @budget_bits
+  claim every method { @budget_bits == old @budget_bits }
   claim @layers.size >= 1
   claim every finer in 0..@layers.size {
     every coarser in 0..finer { @layers[coarser].shape.shift > @layers[finer].shape.shift }
   }
 
-fn Filter.of_shapes(shapes: [Shape]) -> Filter {
-  require shapes.size >= 1
-  require every finer in 0..shapes.size {
-    every coarser in 0..finer { shapes[coarser].shift > shapes[finer].shift }
+// Makes an empty filter, and divides `budget_bits` among its scales to suit queries like the
+// samples. A query's width is how many keys it covers, and a width that's listed twice counts
+// twice. More than `expected_keys` may be added, at the price of more false hits.
+pub fn Filter.new(budget_bits: Int, widths: [Int], expected_keys: Int? = none) -> Filter
+    fails BadPlan {
+  claim succeeds
+    == (64 <= budget_bits <= 1 << 54
+      and widths.size >= 1
+      and widths.all(width => width >= 1)
+      and (expected_keys else 1) >= 1)
+
+  claim if succeeds { result.budget_bits == budget_bits }
+  claim if succeeds { budget_bits - 64 < result.stored_bits() <= budget_bits }
+  claim if succeeds {
+    every key: Int { not result.admits(key) }
   }
 
+  if not (min_budget_bits <= budget_bits <= max_budget_bits) {
+    fail :budget_out_of_range(budget_bits)
+  }
+
+  if widths.is_empty() { fail :no_widths }
+  var samples = List<Width>()
+  for width in widths {
+    samples.push(Width.of(width) else fail :width_below_one(width))
+  }
+
+  key_count = expected_keys else budget_bits / assumed_bits_per_key
+  if key_count < 1 { fail :keys_below_one(key_count) }
+
+  Filter.of_shapes(plan.shapes(budget_bits / word_bits, Workload(samples, key_count)), budget_bits)
+}
+
+fn Filter.of_shapes(shapes: [Shape], budget_bits: Size) -> Filter {
+  proved require shapes.size >= 1 and scale.is_coarsest_first(shapes)
+  proved require shapes.sum(shape => shape.word_count) * word_bits <= budget_bits
+  claim result.budget_bits == budget_bits
+  claim result.stored_bits() == shapes.sum(shape => shape.word_count) * word_bits
   claim every key: Int { not result.admits(key) }
 
-  Filter { layers: shapes.map(shape => Scale(shape)) }
+  Filter { layers: shapes.map(shape => Scale(shape)), budget_bits }
+}
+
+// Says how the budget was divided, from the coarsest scale to the finest.
+pub fn Filter.scales(self) -> List<ScaleInfo> {
+  claim result.sum(info => info.bits) == @stored_bits() <= @budget_bits
+
+  @layers.map(layer => ScaleInfo {
+    block_width: 1 << layer.shape.shift,
+    bits: layer.words.size * word_bits,
+    hash_count: layer.shape.hash_count,
+  })
 }
 
 pub fn Filter.add(edit self, key: Int) {
@@ -136,6 +218,8 @@ pub fn Filter.search(self, low: Int, high: Int, max_probes: Size = default_max_p
 
   Search { answer: :possibly_occupied(:out_of_probes(at)), probes: max_probes }
 }
+
+pub spec fn Filter.stored_bits(self) -> Int { @layers.sum(layer => layer.words.size) * 64 }
 
 // Whether a key passes every scale, as each added key does.
 pub spec fn Filter.admits(self, key: Int) -> Bool {

@@ -1,10 +1,13 @@
 const lowest = Int.min_value()
 const highest = Int.max_value()
 
+fn filter_of(shapes: [Shape]) -> Filter {
+  Filter.of_shapes(shapes, shapes.sum(shape => shape.word_count) * word_bits)
+}
+
 // Its scales are so large that a few keys leave no false hits.
 fn roomy_filter(shifts: [scale.Shift], keys: [Int]) -> Filter {
-  var filter =
-    Filter.of_shapes(shifts.map(shift => Shape { shift, word_count: 256, hash_count: 4 }))
+  var filter = filter_of(shifts.map(shift => Shape { shift, word_count: 256, hash_count: 4 }))
   for key in keys { filter.add(key) }
   filter
 }
@@ -63,7 +66,7 @@ fn cramped_filter(shifts: u8, keys: [Int]) -> Filter {
     }
   }
 
-  var filter = Filter.of_shapes(shapes)
+  var filter = filter_of(shapes)
   for key in keys { filter.add(key) }
   filter
 }
@@ -112,7 +115,7 @@ test "merging gives the filter that adding all the keys would" (shifts: u8, a: [
 test "a merge with different scales is refused, and changes nothing" {
   coarse = Shape { shift: 4, word_count: 2, hash_count: 1 }
   fine = Shape { shift: 0, word_count: 2, hash_count: 3 }
-  var other = Filter.of_shapes(
+  var other = filter_of(
     each(
       List.filled(1, coarse),
       [coarse, Shape { ..fine, shift: 1 }],
@@ -122,9 +125,59 @@ test "a merge with different scales is refused, and changes nothing" {
   )
 
   other.add(500)
-  var filter = Filter.of_shapes([coarse, fine])
+  var filter = filter_of([coarse, fine])
   filter.add(7)
   before = filter
   expect filter.merge(other) fails DifferentScales {}
   expect filter == before
+}
+
+test "a filter that can't be planned is refused, with the reason" {
+  expect Filter(63, [1]) fails :budget_out_of_range(63)
+  expect Filter(-1, [1]) fails :budget_out_of_range(-1)
+  expect Filter(highest, [1]) fails :budget_out_of_range(highest)
+  expect Filter(64, []) fails :no_widths
+  expect Filter(64, [5, 0, 7]) fails :width_below_one(0)
+  expect Filter(64, [1], expected_keys: 0) fails :keys_below_one(0)
+}
+
+test "each failure has a message" {
+  expect "{BadPlan.budget_out_of_range(63)}"
+    == "the budget must be from 64 to 18014398509481984 bits, but it's 63"
+  expect "{BadPlan.no_widths}" == "at least one sample width is needed"
+  expect "{BadPlan.width_below_one(0)}" == "a sample width must be at least 1, but one is 0"
+  expect "{BadPlan.keys_below_one(0)}" == "expected_keys must be at least 1, but it's 0"
+  expect "{ReversedRange { low: 9, high: 1 }}" == "the range from 9 to 1 ends before it starts"
+  expect "{DifferentScales {}}" == "filters with different scales can't be merged"
+}
+
+test "the smallest budget is one word, and part of a word goes unused" {
+  expect Filter(each(64, 127), [1], expected_keys: 6).scales()
+    == [ScaleInfo { block_width: 1, bits: 64, hash_count: 7 }]
+}
+
+test "without expected_keys, a filter plans for 16 bits a key" {
+  expect Filter(16_000, [1, 100]) == Filter(16_000, [1, 100], expected_keys: 1000)
+}
+
+test "filters made alike keep their budget, and merge with no key lost" (
+  extra_bits: u16,
+  width: Width,
+  expected_keys: Width?,
+  keys: [Int],
+  reach: u32,
+) {
+  budget_bits = 64 + Int(extra_bits)
+  var left = Filter(budget_bits, [1, width], expected_keys)
+  var right = Filter(budget_bits, [width, 1], expected_keys)
+  for at, key in keys {
+    if at % 2 == 0 { left.add(key) } else { right.add(key) }
+  }
+
+  left.merge(right)
+  expect budget_bits - 64 < left.scales().sum(info => info.bits) <= budget_bits
+  for key in keys {
+    expect left.query(key, key) == :possibly_occupied(:matched(key))
+    expect left.query(key.saturating_sub(reach), key.saturating_add(reach)) != :empty
+  }
 }
