@@ -1,0 +1,55 @@
+// Measures false hits as a user would see them. The seeds are fixed, so the counts never vary.
+import random
+import rangefilter { Filter }
+
+const key_count = 2000
+const spacing = 1 << 40
+
+// One key falls in the first half of each stretch of `spacing` integers.
+fn some_keys() -> List<Int> {
+  var rng = random.new(1)
+  List.filled_by(key_count, n => (n - key_count / 2) * spacing + rng.below(spacing / 2))
+}
+
+fn filled_filter(bits_per_key: Int, widths: [Int]) -> Filter {
+  var filter = Filter(bits_per_key * key_count, widths, expected_keys: key_count)
+  for key in some_keys() { filter.add(key) }
+  filter
+}
+
+// Queries an empty range that starts at most `reach` after each key.
+fn false_hit_percent(filter: Filter, width: Int, reach: Int) -> F64 {
+  var rng = random.new(2), hits = 0
+  for key in some_keys() {
+    low = key + 1 + rng.below(reach)
+    hits += Int(filter.query(low, low + width - 1) is not :empty)
+  }
+
+  100.0 * F64(hits) / F64(key_count)
+}
+
+test "24 bits a key rule out 99% of empty ranges of the sample's width, even near a key" {
+  width = each(1, 16, 1000, 1_000_000, 1 << 32)
+  expect false_hit_percent(filled_filter(24, [width]), width, 4 * width) < 1.0
+}
+
+test "a filter does far better on its own width than one that was planned for another" {
+  (width, other) = each((1, 100_000), (100_000, 1), (1000, 1 << 30), (1 << 30, 1000))
+  expect false_hit_percent(filled_filter(20, [width]), width, 4 * width) < 3.0
+  expect false_hit_percent(filled_filter(20, [other]), width, 4 * width) > 90.0
+}
+
+test "a mix of widths is served by one filter, even right next to a key" {
+  filter = filled_filter(32, [1, 60, 3600])
+  for width in [1, 60, 3600] { expect false_hit_percent(filter, width, 1) < 1.0 }
+}
+
+test "widths that are far apart are both served" {
+  filter = filled_filter(32, [1, 1 << 30])
+  for width in [1, 1 << 30] { expect false_hit_percent(filter, width, 4 * width) < 2.0 }
+}
+
+test "more bits give fewer false hits" {
+  rates = [8, 12, 16, 24].map(bits => false_hit_percent(filled_filter(bits, [1000]), 1000, 4000))
+  expect every at in 1..rates.size { rates[at] < rates[at - 1] / 1.5 }
+}
