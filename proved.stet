@@ -1,7 +1,7 @@
 // The package's main promise, which spans several calls. This file is only here for its proofs.
 import ./rangefilter { Filter }
 
-pub type Change = add(Int) | merge(Filter)
+pub type Change = add(Int) | add_all(List<Int>) | merge(Filter)
 
 // Once a key is added, no range around it is called empty, whatever is added or merged in later.
 pub fn finds_added_key(take filter: Filter, key: Int, changes: [Change], query: Query) -> Bool {
@@ -42,6 +42,7 @@ fn apply(edit filter: Filter, changes: [Change]) {
   for change in changes {
     match change {
       :add(key) => filter.add(key)
+      :add_all(keys) => filter.add_all(keys)
       :merge(other) => filter.merge(other) catch _ {}
     }
   }

@@ -134,6 +134,16 @@ pub fn Filter.add(edit self, key: Int) {
   for edit layer in @layers { layer.add(key) }
 }
 
+// The same as adding each key, but faster for many, since it fills one scale at a time.
+pub fn Filter.add_all(edit self, keys: [Int]) {
+  claim every key in keys { @admits(key) }
+  claim every other: Int {
+    if (old self).admits(other) { @admits(other) }
+  }
+
+  for edit layer in @layers { layer.add_all(keys) }
+}
+
 // Adds all of another filter's keys. The two must have the same scales, as they do if they were
 // made from the same arguments.
 pub fn Filter.merge(edit self, other: Filter) fails DifferentScales {

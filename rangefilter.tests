@@ -103,6 +103,13 @@ test "a query can be carried on from where it ran out" (shifts: u8, keys: [i8], 
   expect answer == plain_query(filter, low, high)
 }
 
+test "adding keys together is the same as adding each" (shifts: u8, first: [Int], later: [i8]) {
+  keys = later.map(key => Int(key))
+  var filter = cramped_filter(shifts, first)
+  filter.add_all(keys)
+  expect filter == cramped_filter(shifts, first + keys)
+}
+
 test "merging gives the filter that adding all the keys would" (shifts: u8, a: [Int], b: [Int]) {
   var merged = cramped_filter(shifts, a)
   merged.merge(cramped_filter(shifts, b))

@@ -73,6 +73,19 @@ pub fn Scale.add(edit self, key: Int) {
   }
 }
 
+pub fn Scale.add_all(edit self, keys: [Int]) {
+  claim @shape == old @shape
+  claim every key in keys { @holds(key) }
+  claim every other: Int {
+    if (old self).holds(other) { @holds(other) }
+  }
+
+  for at, key in keys {
+    // Sorted keys often share a block with the one before.
+    if at == 0 or key >> @shape.shift != keys[at - 1] >> @shape.shift { @add(key) }
+  }
+}
+
 pub fn Scale.merge(edit self, other: Scale) {
   require @shape == other.shape
   claim @shape == old @shape

@@ -28,7 +28,7 @@ fn main() -> u8 {
   for (bits_per_key, widths) in workloads {
     var filter = Filter(bits_per_key * key_count + 64, widths, expected_keys: key_count)
     start = Clock.monotonic()
-    for key in keys { filter.add(key) }
+    filter.add_all(keys)
     Console.print(
       "{bits_per_key} bits a key, widths {widths}: {time_each(start, key_count)} to add"
     )
