@@ -2,7 +2,7 @@
 // ever smaller parcels from scale to scale for as long as the forecast improves.
 
 import ./forecast { Division, Workload }
-import ./scale { Shape, Shift, WordCount, max_shift }
+import ./scale { Shape, Shift, WordCount, max_shift, max_words }
 
 // Cutting the budget any finer makes no difference that a caller would see.
 const max_parcels = 256
@@ -53,6 +53,7 @@ fn divide(word_count: WordCount, workload: Workload) -> Division {
 
 // Returns the division after the best move of a parcel, or none if no move lowers the cost.
 fn improved(division: Division, parcel: Size, workload: Workload) -> Division? {
+  proved require division.sum() <= max_words
   claim if result is some(better) { better.sum() == division.sum() }
 
   var best: Division? = none, lowest_cost = workload.cost(division)
@@ -69,7 +70,7 @@ fn improved(division: Division, parcel: Size, workload: Workload) -> Division? {
 }
 
 fn moved(take division: Division, from: Shift, to: Shift, words: Size) -> Division {
-  require words <= division[from]
+  proved require words <= division[from] and division.sum() <= max_words
   claim result.sum() == (old division).sum()
 
   division[from] -= words

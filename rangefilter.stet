@@ -3,6 +3,8 @@
 
 pub module
 
+must not panic
+
 import ./forecast { Width, Workload }
 import ./plan
 import ./scale { Scale, Shape, word_bits }
@@ -82,6 +84,7 @@ pub fn Filter.new(budget_bits: Int, widths: [Int], expected_keys: Int? = none) -
       and widths.all(width => width >= 1)
       and (expected_keys else 1) >= 1)
 
+  claim terminates
   claim if succeeds { result.budget_bits == budget_bits }
   claim if succeeds { budget_bits - 64 < result.stored_bits() <= budget_bits }
   claim if succeeds {
@@ -183,6 +186,7 @@ pub fn Filter.search(self, low: Int, high: Int, max_probes: Size = default_max_p
     result.probes == max_probes
   }
 
+  claim terminates
   claim Scale.has.calls.size <= max_probes
   claim if succeeds { Scale.has.calls.size == result.probes }
 
