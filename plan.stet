@@ -1,7 +1,7 @@
 // Divides a budget of words among the scales. It starts with all of them in one scale, and moves
 // ever smaller parcels from scale to scale for as long as the forecast improves.
 
-import ./forecast { Division, Workload }
+import ./forecast { Division, Width, Workload }
 import ./scale { Shape, Shift, WordCount, max_shift, max_words }
 
 // Cutting the budget any finer makes no difference that a caller would see.
@@ -9,6 +9,27 @@ const max_parcels = 256
 
 // How many parcels of one size may be moved. This only ends a long run of tiny gains.
 const max_moves = 256
+
+// A budget is said to serve its keys well if the forecast is no worse than 2% of false hits.
+const acceptable_cost = 0.02
+
+// Returns about the most keys that the budget can serve well, or 1 if it can't serve any well.
+// A fixed number of bits per key wouldn't do, since a wide mix of widths needs ten times as many as
+// single keys do, and a plan with too few gives up on some of the widths.
+pub fn capacity(word_count: WordCount, widths: [Width]) -> Int {
+  require widths.size >= 1
+  claim result >= 1
+
+  // No filter of this kind gets to 2% with fewer than 8 bits a key.
+  var key_count = word_count * scale.word_bits / 8
+  while key_count > 1 {
+    workload = Workload(widths, key_count)
+    if workload.cost(divide(word_count, workload)) <= acceptable_cost { break }
+    key_count = key_count * 4 / 5
+  }
+
+  key_count
+}
 
 // Returns the scales from the coarsest to the finest.
 pub fn shapes(word_count: WordCount, workload: Workload) -> List<Shape> {

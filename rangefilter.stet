@@ -17,9 +17,6 @@ pub const default_max_probes = forecast.default_max_probes
 pub const min_budget_bits = word_bits
 pub const max_budget_bits = scale.max_words * word_bits
 
-// A caller who doesn't say how many keys to expect is taken to have allowed this much for each.
-const assumed_bits_per_key = 16
-
 pub type Answer = empty | possibly_occupied(Reason)
 
 // Why a range couldn't be called empty. Each case holds the first key of the range that wasn't
@@ -27,7 +24,8 @@ pub type Answer = empty | possibly_occupied(Reason)
 pub type Reason =
   // The key passed every scale. It may be a false hit, or only share a block with an added key.
   | matched(Int)
-  // The probe budget was spent. A query that starts at this key carries on from there.
+  // The probe budget was spent. A query that starts at this key carries on from there, if it's
+  // allowed at least one probe for each scale.
   | out_of_probes(Int)
 
 // An answer, and how many probes it took.
@@ -64,8 +62,13 @@ DifferentScales is Shown {
   fn text(self) -> Text { "filters with different scales can't be merged" }
 }
 
-// The scales run from the coarsest to the finest.
-pub type Filter { layers: List<Scale>, pub readonly budget_bits: Size }
+pub type Filter {
+  // The scales, from the coarsest to the finest.
+  layers: List<Scale>,
+  pub readonly budget_bits: Size,
+  // How many keys the bits were divided for.
+  pub readonly expected_keys: Int,
+}
   claim @stored_bits() <= @budget_bits
   claim every method { @budget_bits == old @budget_bits }
   claim @layers.size >= 1
@@ -75,7 +78,8 @@ pub type Filter { layers: List<Scale>, pub readonly budget_bits: Size }
 
 // Makes an empty filter, and divides `budget_bits` among its scales to suit queries like the
 // samples. A query's width is how many keys it covers, and a width that's listed twice counts
-// twice. More than `expected_keys` may be added, at the price of more false hits.
+// twice. More than `expected_keys` may be added, at the price of more false hits. If it's left
+// out, the filter plans for as many keys as the budget can serve well.
 pub fn Filter.new(budget_bits: Int, widths: [Int], expected_keys: Int? = none) -> Filter
     fails BadPlan {
   claim succeeds
@@ -101,20 +105,21 @@ pub fn Filter.new(budget_bits: Int, widths: [Int], expected_keys: Int? = none) -
     samples.push(Width.of(width) else fail :width_below_one(width))
   }
 
-  key_count = expected_keys else budget_bits / assumed_bits_per_key
+  word_count = budget_bits / word_bits
+  key_count = expected_keys else plan.capacity(word_count, samples)
   if key_count < 1 { fail :keys_below_one(key_count) }
 
-  Filter.of_shapes(plan.shapes(budget_bits / word_bits, Workload(samples, key_count)), budget_bits)
+  Filter.of_shapes(plan.shapes(word_count, Workload(samples, key_count)), budget_bits, key_count)
 }
 
-fn Filter.of_shapes(shapes: [Shape], budget_bits: Size) -> Filter {
+fn Filter.of_shapes(shapes: [Shape], budget_bits: Size, expected_keys: Int) -> Filter {
   proved require shapes.size >= 1 and scale.is_coarsest_first(shapes)
   proved require shapes.sum(shape => shape.word_count) * word_bits <= budget_bits
   claim result.budget_bits == budget_bits
   claim result.stored_bits() == shapes.sum(shape => shape.word_count) * word_bits
   claim every key: Int { not result.admits(key) }
 
-  Filter { layers: shapes.map(shape => Scale(shape)), budget_bits }
+  Filter { layers: shapes.map(shape => Scale(shape)), budget_bits, expected_keys }
 }
 
 // Says how the budget was divided, from the coarsest scale to the finest.

@@ -2,7 +2,7 @@ const lowest = Int.min_value()
 const highest = Int.max_value()
 
 fn filter_of(shapes: [Shape]) -> Filter {
-  Filter.of_shapes(shapes, shapes.sum(shape => shape.word_count) * word_bits)
+  Filter.of_shapes(shapes, shapes.sum(shape => shape.word_count) * word_bits, expected_keys: 1)
 }
 
 // Its scales are so large that a few keys leave no false hits.
@@ -163,8 +163,10 @@ test "the smallest budget is one word, and part of a word goes unused" {
     == [ScaleInfo { block_width: 1, bits: 64, hash_count: 7 }]
 }
 
-test "without expected_keys, a filter plans for 16 bits a key" {
-  expect Filter(16_000, [1, 100]) == Filter(16_000, [1, 100], expected_keys: 1000)
+test "without expected_keys, a filter says how many keys it planned for" {
+  filter = Filter(16_000, [1])
+  expect filter.expected_keys == 1600
+  expect filter == Filter(16_000, [1], expected_keys: 1600)
 }
 
 test "filters made alike keep their budget, and merge with no key lost" (

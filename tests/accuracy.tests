@@ -53,3 +53,11 @@ test "more bits give fewer false hits" {
   rates = [8, 12, 16, 24].map(bits => false_hit_percent(filled_filter(bits, [1000]), 1000, 4000))
   expect every at in 1..rates.size { rates[at] < rates[at - 1] / 1.5 }
 }
+
+test "without expected_keys, a large enough budget serves every sample width" {
+  widths = [1, 16, 256, 4096, 65_536, 1 << 20]
+  var filter = Filter(50 * key_count, widths)
+  expect filter.expected_keys >= key_count
+  filter.add_all(some_keys())
+  for width in widths { expect false_hit_percent(filter, width, 4 * width) < 2.0 }
+}
