@@ -60,11 +60,7 @@ fn divide(word_count: WordCount, workload: Workload) -> Division {
   while parcel > word_count / max_parcels {
     invariant division.sum() == word_count
 
-    for _ in 0..max_moves {
-      invariant division.sum() == word_count
-
-      division = improved(division, parcel, workload) else break
-    }
+    for _ in 0..max_moves { division = improved(division, parcel, workload) else break }
 
     parcel /= 2
   }

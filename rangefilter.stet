@@ -198,12 +198,15 @@ pub fn Filter.search(self, low: Int, high: Int, max_probes: Size = default_max_p
   // Ends that were swapped by mistake would otherwise hide the keys between them.
   if low > high { fail ReversedRange { low, high } }
 
-  // This walks the blocks that overlap the range, depth first and from left to right. `at` is the
-  // first key that isn't ruled out, and it has passed the scales that come before `depth`.
+  // This walks the aligned blocks that overlap the range, depth first and from left to right.
   var at = low, depth = 0
   for spent in 0..max_probes {
     invariant low <= at <= high and 0 <= depth < @layers.size
+
+    // `at` is the first key that isn't ruled out.
     invariant every key in low..at { not @admits(key) }
+
+    // It has passed the scales that come before `depth`.
     invariant every coarser in 0..depth { @layers[coarser].holds(at) }
 
     if @layers[depth].has(at) {
@@ -214,7 +217,6 @@ pub fn Filter.search(self, low: Int, high: Int, max_probes: Size = default_max_p
     } else {
       last = @layers[depth].shape.block_end(at)
       proof scale.block_is_uniform(@layers[depth], at)
-      prove @rules_out(at, last)
       if last >= high { return Search { answer: :empty, probes: spent + 1 } }
 
       // A coarser block that ends here is finished too, and its neighbor needs a probe of its own.

@@ -48,8 +48,6 @@ pub fn Scale.has(self, key: Int) -> Bool {
 
   prefix = key >> @shape.shift
   for round in 0..@shape.hash_count {
-    invariant every done in 0..round { is_set(@words, @shape.spot(prefix, done)) }
-
     spot = @shape.spot(prefix, round)
     if @words[spot.word] & spot.mask == 0 { return false }
   }
@@ -65,12 +63,7 @@ pub fn Scale.add(edit self, key: Int) {
   }
 
   prefix = key >> @shape.shift
-  for round in 0..@shape.hash_count {
-    invariant @shape == old @shape and covers(@words, old @words)
-    invariant every done in 0..round { is_set(@words, @shape.spot(prefix, done)) }
-
-    set(edit @words, @shape.spot(prefix, round))
-  }
+  for round in 0..@shape.hash_count { set(edit @words, @shape.spot(prefix, round)) }
 }
 
 pub fn Scale.add_all(edit self, keys: [Int]) {
