@@ -3,7 +3,7 @@
 ## Open questions about the spec
 - **How many keys will come?** The spec gives the filter only a budget and sample widths, but the
   best division also depends on the number of keys. So a caller may give `expected_keys`, and
-  without it the filter plans for one key per 16 bits of budget.
+  without it the filter plans for as many keys as the budget can serve well.
 - **Which filters can be merged?** Hashed bits can't be moved to a table of another size, so only
   filters that divided their bits the same way are merged. Others are refused.
 - **Does the budget cover bookkeeping?** It's taken to cover the scales' bits, as the spec words it,
@@ -18,3 +18,13 @@
 5. A hit at a coarse scale is checked at the finer ones, so "possibly occupied" always has a cause:
    a key of the range that passes every scale, or a probe budget that's spent.
 6. The bits go where my sample widths need them.
+
+## Other rules
+- A budget "serves its keys well" if the forecast for the sample queries is at most 2% of false
+  hits, counting 8,192 probes as one false hit. If no number of keys gets there, it plans for one.
+- The division is fixed when the filter is made. It assumes the default probe budget, and that empty
+  ranges lie a few of their own widths from a key.
+- Adding more than `expected_keys` is allowed, and only brings more false hits.
+- A merged filter keeps its own `budget_bits` and `expected_keys`.
+- A query with `max_probes: 0` always answers that it ran out of probes.
+- Hashes have no secret seed, so someone who picks the keys can cause false hits, but never a miss.

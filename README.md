@@ -1,3 +1,79 @@
 # rangefilter
 
-An approximate membership filter for ranges of integer keys, as a Stet package.
+Is there anything between these two keys? This Stet package answers from a few bytes per key, with
+"empty", which is always right, or "possibly occupied". Ask it before you read a file of a storage
+engine, or search a calendar. Keys are Ints, and any Int will do.
+
+It keeps each key's leading bits at several lengths, with a Bloom filter for each of these *scales*,
+and divides your memory budget among them to suit the queries that you expect. A query walks the
+aligned blocks that overlap its range, and checks each hit at the finer scales.
+
+## Using it
+Add the package with `stet add PATH_TO_THIS_FOLDER local/rangefilter`, and then:
+
+```stet
+import local/rangefilter { Filter }
+
+fn main() {
+  // A width is how many keys a query covers. List a common one several times.
+  var filter = Filter(budget_bits: 32_000, widths: [1, 60, 60, 3600], expected_keys: 1000)
+  for n in 0..1000 { filter.add(n * 10_000) }
+
+  for (low, high) in [(20_001, 23_600), (29_000, 31_000), (10_000_000, 900_000_000)] {
+    Console.print(match filter.query(low, high) {
+      :empty => "nothing there"
+      :possibly_occupied(:matched(key)) => "look, starting at {key}"
+      :possibly_occupied(:out_of_probes(key)) => "gave up, so look, starting at {key}"
+    })
+  }
+}
+```
+
+This prints "nothing there", then "look, starting at 30000", and then gives up on the last range,
+which is far wider than the samples. demo/main.stet merges two calendars. Build it with
+`stet build demo/main.stet -o tmp/demo`, and run `tmp/demo`.
+
+| Call | What it does |
+|-|-|
+| `Filter(budget_bits, widths, expected_keys)` | Makes an empty filter, or fails with a `BadPlan`. The budget is from 64 to 2^54 bits, and is allocated at once. Without `expected_keys`, it plans for as many keys as the budget serves well, and `filter.expected_keys` says how many that is. |
+| `add(key)`, `add_all(keys)` | Adds keys. `add_all` is faster for a large batch. Keys can't be removed. |
+| `query(low, high, max_probes)` | Asks about the keys from `low` to `high`, **both included**. A probe is one lookup at one scale, and `max_probes` is a Size that defaults to 1,024. It fails with `ReversedRange` if `low > high`. |
+| `search(low, high, max_probes)` | The same, but returns the number of probes too. |
+| `merge(other)` | Adds another filter's keys. It fails with `DifferentScales` unless both divided their bits alike, as they do if they were made from the same arguments. Set `expected_keys` to the number of keys after merging. |
+| `scales()` | Lists each scale's block width, bits and number of hashes. |
+
+## Choosing a budget
+These are false hits on empty ranges, among a million random keys.
+
+| Bits per key | Sample widths | Far from keys | Within 4 widths of a key | Right after a key | Probes, far from keys |
+|-:|-|-:|-:|-:|-:|
+| 10 | 1 | 0.8% | 0.8% | 0.9% | 1 |
+| 16 | 16 | 0.7% | 0.8% | 0.9% | 9 |
+| 24 | 1,000 | 0.3% | 0.3% | 76% | 10 |
+| 24 | 1,000,000 | 0.2% | 0.3% | 100% | 10 |
+| 32 | 1, 60 and 3,600 | 0.02% | 0.04% | 0.2% | 7 |
+
+- Keys in one block of the finest scale can't be told apart, and wide samples get a coarse finest
+  scale. If your ranges often end right beside a key, add smaller widths down to 1, and more bits.
+- With too few bits for all the samples, the filter gives up on some widths to serve the others.
+- If the samples are far apart, as 1 and 2^30 are, the scales between them may be left out. A wide
+  range that holds a key then tends to run out of probes.
+
+At that size a probe took about 25 ns and adding a key 15 to 65 ns. At 20 million keys, a probe took
+about 80 ns. To measure your machine, build with `stet build bench/main.stet -o tmp/bench`, and run
+`tmp/bench 1000000`.
+
+## What's proved
+- A range that holds an added key is never called empty, whatever is added or merged afterward, and
+  whatever the probe budget. The same goes for a filter that got the key by a merge (proved.stet).
+- A merge is refused exactly when the scales differ, and then changes nothing.
+- A query makes at most `max_probes` probes. It says `out_of_probes` only when it has made them all,
+  and `matched` only for a key of the range that passes every scale. Either way, no earlier key of
+  the range passes every scale.
+- The scales' bits never add up to more than the budget, and a new filter uses all but at most 63.
+- A filter is refused only for a budget out of range, no widths, or a width or `expected_keys`
+  below 1. A query is refused only if its ends are swapped.
+- Planning and queries end, and no call panics, short of running out of memory.
+
+How seldom false hits occur, and how well the division suits the samples, are only tested. So is
+that filters made from the same arguments can be merged.
