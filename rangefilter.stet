@@ -175,6 +175,12 @@ pub fn Filter.query(self, low: Int, high: Int, max_probes: Size = default_max_pr
     fails ReversedRange {
   claim fails == (low > high)
   claim if succeeds { @is_right(result, low, high) }
+  claim if succeeds { result == @search(low, high, max_probes).answer }
+  claim terminates
+  claim Scale.has.calls.size <= max_probes
+  claim if succeeds and result is :possibly_occupied(:out_of_probes(_)) {
+    Scale.has.calls.size == max_probes
+  }
 
   @search(low, high, max_probes).answer
 }

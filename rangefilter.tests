@@ -45,6 +45,16 @@ test "a query that runs out of probes says so, and how far it got" {
   expect filter.query(lowest, highest) == :possibly_occupied(:out_of_probes(lowest + 16 * 1024))
 }
 
+test "a query gets exactly the probes that it's allowed" {
+  // Each probe rules out one block of 16 keys, so the answer shows how many were made.
+  filter = roomy_filter([4], [])
+  for allowed in List.filled_by(300, n => n + 1) + [1023, 1024, 1025, 9000] {
+    end = 16 * allowed
+    expect filter.query(0, end - 1, allowed) == :empty
+    expect filter.query(0, end, allowed) == :possibly_occupied(:out_of_probes(end))
+  }
+}
+
 test "the lowest and highest integers are keys like any other" {
   expect roomy_filter([62, 0], []).search(lowest, highest) == Search { answer: :empty, probes: 4 }
   filter = roomy_filter([62, 54, 46, 38, 30, 22, 14, 7, 0], [lowest, highest])
