@@ -201,6 +201,19 @@ pub fn Filter.search(self, low: Int, high: Int, max_probes: Size = default_max_p
   claim Scale.has.calls.size <= max_probes
   claim if succeeds { Scale.has.calls.size == result.probes }
 
+  // It can't stall: a probe for each scale gets it past a key, so a query that runs out can resume.
+  claim if succeeds and result.answer is :possibly_occupied(:out_of_probes(key)) {
+    max_probes < (key - low + 1) * @layers.size
+  }
+
+  // No block is probed twice.
+  claim before Scale.has(layer, key) {
+    every Scale.has(earlier_layer, earlier_key) returned _ {
+      earlier_layer.shape.shift != layer.shape.shift
+        or earlier_layer.shape.block_end(earlier_key) < key
+    }
+  }
+
   // Ends that were swapped by mistake would otherwise hide the keys between them.
   if low > high { fail ReversedRange { low, high } }
 
@@ -208,12 +221,19 @@ pub fn Filter.search(self, low: Int, high: Int, max_probes: Size = default_max_p
   var at = low, depth = 0
   for spent in 0..max_probes {
     invariant low <= at <= high and 0 <= depth < @layers.size
+    invariant spent <= (at - low) * @layers.size + depth
 
     // `at` is the first key that isn't ruled out.
     invariant every key in low..at { not @admits(key) }
 
     // It has passed the scales that come before `depth`.
     invariant every coarser in 0..depth { @layers[coarser].holds(at) }
+
+    // Each block that was probed is either coarser than this one, or lies wholly behind it.
+    invariant every Scale.has(layer, key) returned _ {
+      key <= at
+        and (layer.shape.shift > @layers[depth].shape.shift or layer.shape.block_end(key) < at)
+    }
 
     if @layers[depth].has(at) {
       depth += 1
@@ -239,6 +259,7 @@ pub fn Filter.search(self, low: Int, high: Int, max_probes: Size = default_max_p
         scale.block_is_uniform(@layers[coarser], at)
       }
 
+      proof scale.earlier_blocks_end_first(@layers[depth].shape, at)
       at = last + 1
     }
   }

@@ -100,6 +100,43 @@ test "a query agrees with trying each key" (shifts: u8, offsets: [i8], a: i8, b:
   if keys.any(key => low <= key <= high) { expect answer != :empty }
 }
 
+// The plain version of a search, which pays a probe for each block as it first steps into it.
+fn plain_search(filter: Filter, low: Int, high: Int, max_probes: Size) -> Search {
+  var probes = 0
+  for key in low..=high {
+    first_miss = filter.layers.find_where(layer => not layer.has(key))
+    for depth in 0..=(first_miss else filter.layers.size - 1) {
+      if key > low and key % (1 << filter.layers[depth].shape.shift) != 0 { continue }
+      if probes == max_probes {
+        return Search { answer: :possibly_occupied(:out_of_probes(key)), probes }
+      }
+
+      probes += 1
+    }
+
+    if first_miss is none {
+      return Search { answer: :possibly_occupied(:matched(key)), probes }
+    }
+  }
+
+  Search { answer: :empty, probes }
+}
+
+test "at each probe budget, a search agrees with the plain one" (
+  shifts: u8,
+  keys: [i8],
+  a: i8,
+  b: i8,
+) {
+  filter = cramped_filter(shifts, keys.map(key => Int(key)))
+  (low, high) = (Int(min(a, b)), Int(max(a, b)))
+  for allowed in 0..=filter.search(low, high).probes + 1 {
+    expected = plain_search(filter, low, high, allowed)
+    expect filter.search(low, high, allowed) == expected
+    expect filter.query(low, high, allowed) == expected.answer
+  }
+}
+
 test "a query can be carried on from where it ran out" (shifts: u8, keys: [i8], a: i8, b: i8) {
   filter = cramped_filter(shifts, keys.map(key => Int(key)))
   (low, high) = (Int(min(a, b)), Int(max(a, b)))

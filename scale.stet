@@ -113,6 +113,14 @@ pub proof fn blocks_nest(coarse: Shape, fine: Shape, key: Int) {
   claim coarse.block_end(key) >= fine.block_end(key) by bits
 }
 
+pub proof fn earlier_blocks_end_first(coarse: Shape, key: Int) {
+  claim every fine: Shape, earlier: Int {
+    if fine.shift <= coarse.shift and earlier <= key {
+      fine.block_end(earlier) <= coarse.block_end(key)
+    }
+  }
+}
+
 // One bit of a scale.
 data Spot { word: Size, mask: u64 }
 
