@@ -1,4 +1,4 @@
-// The package's main promise, which spans several calls. This file is only here for its proofs.
+// The package's promises that span several calls. This file is only here for its proofs.
 import ./rangefilter { Filter }
 
 pub type Change = add(Int) | add_all(List<Int>) | merge(Filter)
@@ -32,9 +32,28 @@ pub fn finds_merged_key(
   target.query(query.low, query.high, query.max_probes) is not :empty
 }
 
+// Filters that were made from the same arguments can be merged, whatever each has taken in since.
+pub fn merges_if_made_alike(
+  budget_bits: Int,
+  widths: [Int],
+  expected_keys: Int?,
+  target_changes: [Change],
+  source_changes: [Change],
+) -> Bool {
+  claim result
+
+  var target = Filter(budget_bits, widths, expected_keys) catch _ { return true }
+  var source = Filter(budget_bits, widths, expected_keys) catch _ { return false }
+  apply(edit target, target_changes)
+  apply(edit source, source_changes)
+  target.merge(source) catch _ { return false }
+  true
+}
+
 pub data Query { low: Int, high: Int, max_probes: Size }
 
 fn apply(edit filter: Filter, changes: [Change]) {
+  claim filter.has_scales_of(old filter)
   claim every key: Int {
     if (old filter).admits(key) { filter.admits(key) }
   }

@@ -70,7 +70,15 @@ pub type Filter {
   pub readonly expected_keys: Int,
 }
   claim @stored_bits() <= @budget_bits
-  claim every method { @budget_bits == old @budget_bits }
+  claim every method {
+    @budget_bits == old @budget_bits and @expected_keys == old @expected_keys
+  }
+  claim every method { @has_scales_of(old self) }
+  claim every method {
+    every key: Int {
+      if (old self).admits(key) { @admits(key) }
+    }
+  }
   claim @layers.size >= 1
   claim every finer in 0..@layers.size {
     every coarser in 0..finer { @layers[coarser].shape.shift > @layers[finer].shape.shift }
@@ -90,6 +98,7 @@ pub fn Filter.new(budget_bits: Int, widths: [Int], expected_keys: Int? = none) -
 
   claim terminates
   claim if succeeds { result.budget_bits == budget_bits }
+  claim if succeeds and expected_keys is some(count) { result.expected_keys == count }
   claim if succeeds { budget_bits - 64 < result.stored_bits() <= budget_bits }
   claim if succeeds {
     every key: Int { not result.admits(key) }
@@ -115,7 +124,7 @@ pub fn Filter.new(budget_bits: Int, widths: [Int], expected_keys: Int? = none) -
 fn Filter.of_shapes(shapes: [Shape], budget_bits: Size, expected_keys: Int) -> Filter {
   proved require shapes.size >= 1 and scale.is_coarsest_first(shapes)
   proved require shapes.sum(shape => shape.word_count) * word_bits <= budget_bits
-  claim result.budget_bits == budget_bits
+  claim result.budget_bits == budget_bits and result.expected_keys == expected_keys
   claim result.stored_bits() == shapes.sum(shape => shape.word_count) * word_bits
   claim every key: Int { not result.admits(key) }
 
@@ -125,6 +134,12 @@ fn Filter.of_shapes(shapes: [Shape], budget_bits: Size, expected_keys: Int) -> F
 // Says how the budget was divided, from the coarsest scale to the finest.
 pub fn Filter.scales(self) -> List<ScaleInfo> {
   claim result.sum(info => info.bits) == @stored_bits() <= @budget_bits
+  claim result.size == @layers.size and every at, info in result {
+    shape = @layers[at].shape
+    info.block_width == 1 << shape.shift
+      and info.bits == shape.word_count * 64
+      and info.hash_count == shape.hash_count
+  }
 
   @layers.map(layer => ScaleInfo {
     block_width: 1 << layer.shape.shift,
@@ -135,9 +150,6 @@ pub fn Filter.scales(self) -> List<ScaleInfo> {
 
 pub fn Filter.add(edit self, key: Int) {
   claim @admits(key)
-  claim every other: Int {
-    if (old self).admits(other) { @admits(other) }
-  }
 
   for edit layer in @layers { layer.add(key) }
 }
@@ -145,9 +157,6 @@ pub fn Filter.add(edit self, key: Int) {
 // The same as adding each key, but faster for many, since it fills one scale at a time.
 pub fn Filter.add_all(edit self, keys: [Int]) {
   claim every key in keys { @admits(key) }
-  claim every other: Int {
-    if (old self).admits(other) { @admits(other) }
-  }
 
   for edit layer in @layers { layer.add_all(keys) }
 }
@@ -155,7 +164,7 @@ pub fn Filter.add_all(edit self, keys: [Int]) {
 // Adds all of another filter's keys. The two must have the same scales, as they do if they were
 // made from the same arguments.
 pub fn Filter.merge(edit self, other: Filter) fails DifferentScales {
-  claim fails == ((old self).shapes() != other.shapes())
+  claim succeeds == (old self).has_scales_of(other)
   claim if fails { identical(self, old self) }
   claim if succeeds {
     every key: Int {
@@ -268,6 +277,11 @@ pub fn Filter.search(self, low: Int, high: Int, max_probes: Size = default_max_p
 }
 
 pub spec fn Filter.stored_bits(self) -> Int { @layers.sum(layer => layer.words.size) * 64 }
+
+pub spec fn Filter.has_scales_of(self, other: Filter) -> Bool {
+  @layers.size == other.layers.size
+    and every at, layer in @layers { layer.shape == other.layers[at].shape }
+}
 
 // Whether a key passes every scale, as each added key does.
 pub spec fn Filter.admits(self, key: Int) -> Bool {

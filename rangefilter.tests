@@ -186,6 +186,14 @@ test "a merge with different scales is refused, and changes nothing" {
   expect filter == before
 }
 
+test "filters made from other arguments merge if their scales agree, and keep their own figures" {
+  var filter = Filter(640, [1], expected_keys: 64), other = Filter(700, [1, 1], expected_keys: 65)
+  other.add(5)
+  filter.merge(other)
+  expect filter.query(5, 5) == :possibly_occupied(:matched(5))
+  expect filter.budget_bits == 640 and filter.expected_keys == 64
+}
+
 test "a filter that can't be planned is refused, with the reason" {
   expect Filter(63, [1]) fails :budget_out_of_range(63)
   expect Filter(-1, [1]) fails :budget_out_of_range(-1)
