@@ -101,7 +101,7 @@ pub fn Filter.new(budget_bits: Int, widths: [Int], expected_keys: Int? = none) -
   claim if succeeds and expected_keys is some(count) { result.expected_keys == count }
   claim if succeeds { budget_bits - 64 < result.stored_bits() <= budget_bits }
   claim if succeeds {
-    every key: Int { not result.admits(key) }
+    result.is_blank() and every key: Int { not result.admits(key) }
   }
 
   if not (min_budget_bits <= budget_bits <= max_budget_bits) {
@@ -126,7 +126,7 @@ fn Filter.of_shapes(shapes: [Shape], budget_bits: Size, expected_keys: Int) -> F
   proved require shapes.sum(shape => shape.word_count) * word_bits <= budget_bits
   claim result.budget_bits == budget_bits and result.expected_keys == expected_keys
   claim result.stored_bits() == shapes.sum(shape => shape.word_count) * word_bits
-  claim every key: Int { not result.admits(key) }
+  claim result.is_blank() and every key: Int { not result.admits(key) }
 
   Filter { layers: shapes.map(shape => Scale(shape)), budget_bits, expected_keys }
 }
@@ -149,7 +149,7 @@ pub fn Filter.scales(self) -> List<ScaleInfo> {
 }
 
 pub fn Filter.add(edit self, key: Int) {
-  claim @admits(key)
+  claim @admits(key) and @gained_only(old self, [key])
 
   for edit layer in @layers { layer.add(key) }
 }
@@ -157,6 +157,7 @@ pub fn Filter.add(edit self, key: Int) {
 // The same as adding each key, but faster for many, since it fills one scale at a time.
 pub fn Filter.add_all(edit self, keys: [Int]) {
   claim every key in keys { @admits(key) }
+  claim @gained_only(old self, keys)
 
   for edit layer in @layers { layer.add_all(keys) }
 }
@@ -166,6 +167,7 @@ pub fn Filter.add_all(edit self, keys: [Int]) {
 pub fn Filter.merge(edit self, other: Filter) fails DifferentScales {
   claim succeeds == (old self).has_scales_of(other)
   claim if fails { identical(self, old self) }
+  claim if succeeds { @is_union(old self, other) }
   claim if succeeds {
     every key: Int {
       if (old self).admits(key) or other.admits(key) { @admits(key) }
@@ -286,6 +288,22 @@ pub spec fn Filter.has_scales_of(self, other: Filter) -> Bool {
 // Whether a key passes every scale, as each added key does.
 pub spec fn Filter.admits(self, key: Int) -> Bool {
   every layer in @layers { layer.holds(key) }
+}
+
+// These three rule out stray bits. A filter with all its bits set would never miss a key either.
+pub spec fn Filter.is_blank(self) -> Bool {
+  every layer in @layers { layer.is_blank() }
+}
+
+pub spec fn Filter.gained_only(self, before: Filter, keys: [Int]) -> Bool {
+  @has_scales_of(before)
+    and every at, layer in @layers { layer.gained_only(before.layers[at], keys) }
+}
+
+pub spec fn Filter.is_union(self, left: Filter, right: Filter) -> Bool {
+  @has_scales_of(left)
+    and @has_scales_of(right)
+    and every at, layer in @layers { layer.is_union(left.layers[at], right.layers[at]) }
 }
 
 // What each answer promises about the range.

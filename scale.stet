@@ -36,7 +36,7 @@ pub type Scale { pub readonly shape: Shape, pub readonly words: List<u64> }
   where words.size == shape.word_count
 
 pub fn Scale.new(shape: Shape) -> Scale {
-  claim result.shape == shape
+  claim result.shape == shape and result.is_blank()
   claim every key: Int { not result.holds(key) }
 
   Scale { shape, words: List.filled(shape.word_count, u64(0)) }
@@ -57,7 +57,7 @@ pub fn Scale.has(self, key: Int) -> Bool {
 
 pub fn Scale.add(edit self, key: Int) {
   claim @shape == old @shape
-  claim @holds(key)
+  claim @holds(key) and @gained_only(old self, [key])
   claim every other: Int {
     if (old self).holds(other) { @holds(other) }
   }
@@ -69,6 +69,7 @@ pub fn Scale.add(edit self, key: Int) {
 pub fn Scale.add_all(edit self, keys: [Int]) {
   claim @shape == old @shape
   claim every key in keys { @holds(key) }
+  claim @gained_only(old self, keys)
   claim every other: Int {
     if (old self).holds(other) { @holds(other) }
   }
@@ -82,6 +83,7 @@ pub fn Scale.add_all(edit self, keys: [Int]) {
 pub fn Scale.merge(edit self, other: Scale) {
   require @shape == other.shape
   claim @shape == old @shape
+  claim @is_union(old self, other)
   claim every key: Int {
     if (old self).holds(key) or other.holds(key) { @holds(key) }
   }
@@ -92,6 +94,24 @@ pub fn Scale.merge(edit self, other: Scale) {
 // Whether all the bits of this key's block are set.
 pub spec fn Scale.holds(self, key: Int) -> Bool {
   every round in 0..@shape.hash_count { is_set(@words, @shape.spot(key >> @shape.shift, round)) }
+}
+
+pub spec fn Scale.is_blank(self) -> Bool {
+  every word in @words { word == 0 }
+}
+
+// Whether each bit that's set was set before, or is one that these keys hash to.
+pub spec fn Scale.gained_only(self, before: Scale, keys: [Int]) -> Bool {
+  every spot: Spot {
+    if is_set(@words, spot) {
+      is_set(before.words, spot) or any key in keys { @shape.marks(key, spot) }
+    }
+  }
+}
+
+pub spec fn Scale.is_union(self, left: Scale, right: Scale) -> Bool {
+  @words.size == left.words.size == right.words.size
+    and every at, word in @words { word == left.words[at] | right.words[at] }
 }
 
 // A probe of one key speaks for the rest of its block.
@@ -127,6 +147,9 @@ data Spot { word: Size, mask: u64 }
 fn set(edit words: [u64], spot: Spot) {
   require spot.word < words.size, spot.mask != 0
   claim is_set(words, spot) and covers(words, old words)
+  claim every other: Spot {
+    if is_set(words, other) { is_set(old words, other) or spot.overlaps(other) }
+  }
 
   words[spot.word] |= spot.mask
 }
@@ -142,6 +165,12 @@ spec fn is_set(words: [u64], spot: Spot) -> Bool {
   spot.word < words.size and words[spot.word] & spot.mask != 0
 }
 
+spec fn Spot.overlaps(self, other: Spot) -> Bool { @word == other.word and @mask & other.mask != 0 }
+
+spec fn Shape.marks(self, key: Int, spot: Spot) -> Bool {
+  any round in 0..@hash_count { @spot(key >> @shift, round).overlaps(spot) }
+}
+
 // Whether every bit that's set in `earlier` is set in `words`.
 spec fn covers(words: [u64], earlier: [u64]) -> Bool {
   every spot: Spot {
@@ -153,6 +182,7 @@ spec fn covers(words: [u64], earlier: [u64]) -> Bool {
 fn Shape.spot(self, prefix: Int, round: Int) -> Spot {
   require 0 <= round < max_hashes
   claim result.word < @word_count and result.mask != 0
+  claim result.mask.count_ones() == 1
 
   salt = u64(@shift * max_hashes + round + 1) *% 0xd1b5_4a32_d192_ed03
   hash = mix(u64.wrap(prefix) *% 0x9e37_79b9_7f4a_7c15 +% salt)
