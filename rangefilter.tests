@@ -1,7 +1,11 @@
+import ./tests/streams { Placement }
+
 const lowest = Int.min_value()
 const highest = Int.max_value()
 
 fn filter_of(shapes: [Shape]) -> Filter {
+  require shapes.size >= 1, every at in 1..shapes.size { shapes[at - 1].shift > shapes[at].shift }
+
   Filter.of_shapes(shapes, shapes.sum(shape => shape.word_count) * word_bits, expected_keys: 1)
 }
 
@@ -201,6 +205,7 @@ test "a filter that can't be planned is refused, with the reason" {
   expect Filter(64, []) fails :no_widths
   expect Filter(64, [5, 0, 7]) fails :width_below_one(0)
   expect Filter(64, [1], expected_keys: 0) fails :keys_below_one(0)
+  expect Filter(64, [1], expected_keys: -3) fails :keys_below_one(-3)
 }
 
 test "each failure has a message" {
@@ -222,6 +227,66 @@ test "without expected_keys, a filter says how many keys it planned for" {
   filter = Filter(16_000, [1])
   expect filter.expected_keys == 1600
   expect filter == Filter(16_000, [1], expected_keys: 1600)
+}
+
+test "each sample counts, however many there are and wherever it's listed" {
+  (singles, wides) = (List.filled(400, 1), List.filled(100, 1 << 30))
+  expected_keys: Int? = each(some(2000), none)
+  planned = Filter(48_000, [1, 1, 1, 1, 1 << 30], expected_keys)
+  expect Filter(48_000, singles + wides, expected_keys) == planned
+  expect Filter(48_000, wides + singles, expected_keys) == planned
+  expect Filter(48_000, [1, 1 << 30], expected_keys).scales() != planned.scales()
+}
+
+test "a large filter is planned for all of its keys" {
+  filter = Filter(20_000_000, [1], expected_keys: 2_000_000)
+  expect filter.scales() == [ScaleInfo { block_width: 1, bits: 20_000_000, hash_count: 7 }]
+  expect Filter(20_000_000, [1]) == filter
+}
+
+// The obvious rival to a plan gives the same bits to each scale that's no wider than the queries.
+fn evenly_divided(keys: [Int], bits_per_key: Int, width: Int) -> Filter {
+  count = width.bit_width()
+  word_count = bits_per_key * keys.size / word_bits / count
+  hash_count = Workload([width], keys.size).hash_count(word_count)
+  var filter =
+    filter_of(List.filled_by(count, at => Shape { shift: count - 1 - at, word_count, hash_count }))
+  filter.add_all(keys)
+  filter
+}
+
+test "a plan has under half the false hits of an even division" {
+  scattered = List.filled_by(2000, n => 1000 * n + n * n % 500)
+  runs = streams.calendar(50_000)
+
+  // With 24 bits, both have too few false hits to compare, except right beside a key.
+  (keys, bits_per_key, placement) = each(
+    (scattered, 12, Placement.anywhere),
+    (scattered, 24, Placement.right_after),
+    (runs, 16, Placement.anywhere),
+    (runs, 24, Placement.right_before),
+  )
+
+  starts = streams.empty_starts(keys, 60, placement)
+  planned = streams.hit_percent(streams.filter_of(keys, bits_per_key, [60]), starts, 60)
+  expect planned < streams.hit_percent(evenly_divided(keys, bits_per_key, 60), starts, 60) / 2.0
+}
+
+// The forecast is meant to be cautious, so it has more room to be high than low.
+test "the forecast is close to what queries near a key really cost" {
+  // Each case needs enough keys for some dozens of false hits, or chance would decide.
+  (width, key_count) = each((1, 200_000), (31, 8000), (64, 8000), (1000, 8000))
+  bits_per_key = each(10, 16)
+  keys = List.filled_by(key_count, n => (n << 40) + n * n)
+  filter = streams.filter_of(keys, bits_per_key, [width])
+  var division: forecast.Division = [0; scale.max_shift + 1]
+  for shape in filter.shapes() { division[shape.shift] = shape.word_count }
+
+  starts = List.filled_by(keys.size, at => keys[at] + 1 + at * 7919 % (4 * width))
+  probes = starts.sum(low => filter.search(low, low + width - 1).probes)
+  cost =
+    streams.hit_percent(filter, starts, width) / 100.0 + F64(probes) / F64(starts.size) / 8192.0
+  expect 0.5 < cost / Workload([width], keys.size).cost(division) < 1.25
 }
 
 test "filters made alike keep their budget, and merge with no key lost" (
