@@ -28,6 +28,7 @@ pub spec fn is_coarsest_first(shapes: [Shape]) -> Bool {
 // Returns the last key of the block that this key is in.
 pub fn Shape.block_end(self, key: Int) -> Int {
   claim result >= key
+  claim result >> @shift == key >> @shift and (result + 1) >> @shift != key >> @shift
 
   key | ((1 << @shift) - 1)
 }
