@@ -4,6 +4,11 @@
 - **How many keys will come?** The spec gives the filter only a budget and sample widths, but the
   best division also depends on the number of keys. So a caller may give `expected_keys`, and
   without it the filter plans for as many keys as the budget can serve well.
+- **Should the division allow for keys in runs?** The bits are divided before any key is seen, so
+  the plan takes each key to have a block of its own at every scale. Runs share their coarse blocks,
+  and on a tight budget an even division would serve them better: a calendar with 12 bits a key and
+  samples of 60 gets 15% of false hits, where an even division gets 7%. With 16 bits the plan wins,
+  by 0.4% to 4%. To do better, a caller would have to say how its keys cluster.
 - **Which filters can be merged?** Hashed bits can't be moved to a table of another size, so only
   filters that divided their bits the same way are merged. Others are refused.
 - **Does the budget cover bookkeeping?** It's taken to cover the scales' bits, as the spec words it,

@@ -63,17 +63,54 @@ At that size a probe took about 25 ns and adding a key 15 to 65 ns. At 20 millio
 about 80 ns. To measure your machine, build with `stet build bench/main.stet -o tmp/bench`, and run
 `tmp/bench 1000000`.
 
+### Keys in runs and bursts
+These are false hits on empty ranges of the widest sample, among a million keys. The calendar's keys
+are busy minutes. The logs' are milliseconds, in bursts with pauses of up to 10 minutes (quiet) or
+2 seconds (busy). `stet run test/real_size.stet` prints them.
+
+| Keys | Bits per key | Sample widths | Anywhere in a gap | Touching a key |
+|-|-:|-|-:|-:|
+| Calendar | 12 | 30 and 60 | 7.7% | 50% |
+| Calendar | 16 | 30 and 60 | 0.4% | 1.3% |
+| Calendar | 24 | 30 and 60 | 0.02% | 0.2% |
+| Quiet log | 10 | 1 | 0.7% | 0.7% |
+| Quiet log | 24 | 1,000 | 0.01% | 75% |
+| Busy log | 24 | 1,000 | 1.8% | 75% |
+| Busy log | 24 | 1 and 1,000 | 0.2% | 1.3% |
+| Busy log | 32 | 1,000 | 0.02% | 0.6% |
+
+Short gaps bring more false hits, since more of their ranges end in a block of the finest scale that
+holds a key. If yours are short, give enough bits that `scales()` ends with a block width of 1.
+
 ## What's proved
 - A range that holds an added key is never called empty, whatever is added or merged afterward, and
   whatever the probe budget. The same goes for a filter that got the key by a merge (proved.stet).
-- A merge is refused exactly when the scales differ, and then changes nothing.
-- A query makes at most `max_probes` probes. It says `out_of_probes` only when it has made them all,
-  and `matched` only for a key of the range that passes every scale. Either way, no earlier key of
-  the range passes every scale.
+- A new filter has no bits set, adding sets only the bits that the keys hash to, and a merge gives
+  exactly the bits of the two filters.
+- A merge is refused exactly when the scales differ, and then changes nothing. Adding and merging
+  never change a filter's scales, `budget_bits` or `expected_keys`, and filters that were made from
+  the same arguments can always be merged.
+- `query` and `search` give the same answer, and make at most `max_probes` probes. They say
+  `out_of_probes` only when they have made them all, and `matched` only for a key of the range that
+  passes every scale. Either way, no earlier key of the range passes every scale.
+- `search` reports the probes that it made, and probes no block twice. A query that's allowed a
+  probe for each scale never runs out at its first key, so it can be carried on from where it did.
 - The scales' bits never add up to more than the budget, and a new filter uses all but at most 63.
+  `scales()` reports each scale as it's stored.
 - A filter is refused only for a budget out of range, no widths, or a width or `expected_keys`
   below 1. A query is refused only if its ends are swapped.
 - Planning and queries end, and no call panics, short of running out of memory.
 
-How seldom false hits occur, and how well the division suits the samples, are only tested. So is
-that filters made from the same arguments can be merged.
+The proofs count the scales' bits, and not the memory around them. They take the hash as it is, and
+would hold for one that sent every key to the same bit. Of the plan, they only say that it hands out
+the whole budget to scales of different widths.
+
+## What's only tested
+- How seldom false hits occur: on scattered keys (tests/accuracy.tests), on runs, bursts and even
+  ticks (tests/bursts.tests), and on a million keys in runs and bursts (test/real_size.stet). The
+  first table above and the timings come from the benchmark, which no test runs.
+- That the hash spreads keys evenly, and independently at each scale.
+- How well the division suits the samples. It's compared with plans for other widths and with an
+  even division, and its forecast is compared with real queries. It isn't always the best one.
+- Exactly how many probes a query takes, which is compared with a plain version at each budget.
+- That the default is 1,024 probes, and which reason and message a refusal gives.
