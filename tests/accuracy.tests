@@ -61,3 +61,18 @@ test "without expected_keys, a large enough budget serves every sample width" {
   filter.add_all(some_keys())
   for width in widths { expect false_hit_percent(filter, width, 4 * width) < 2.0 }
 }
+
+// The keys are milliseconds, and the questions are about one of them or a whole day.
+test "with enough bits, widths that are far apart are both served beside a key" {
+  day = 86_400_000
+  filter = filled_filter(128, [1, day])
+  expect false_hit_percent(filter, day, 1) < 1.0
+  for key in some_keys() {
+    expect filter.query(key - day + 1, key) is :possibly_occupied(:matched(_))
+  }
+}
+
+test "with enough bits, a width that's rare among the samples is served too" {
+  filter = filled_filter(128, List.filled(10_000, 1) + [1_000_000])
+  for width in [1, 1_000_000] { expect false_hit_percent(filter, width, 4 * width) < 1.0 }
+}
