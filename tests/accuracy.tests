@@ -76,3 +76,37 @@ test "with enough bits, a width that's rare among the samples is served too" {
   filter = filled_filter(128, List.filled(10_000, 1) + [1_000_000])
   for width in [1, 1_000_000] { expect false_hit_percent(filter, width, 4 * width) < 1.0 }
 }
+
+// 64 keys leave room for ranges of up to 2^55 between them.
+type FewKeys = Int where 1 <= it <= 64
+type SampleShift = Int where 0 <= it <= 54
+type Copies = Int where 0 <= it <= 15
+
+// A width from 2^shift to just under twice that, which is listed 2^copies times.
+data Sample { shift: SampleShift, extra: u64, copies: Copies }
+
+fn Sample.width(self) -> Int { (1 << @shift) + Int(@extra % u64(1 << @shift)) }
+
+test "with plenty of bits, every sample width is served, and none runs out of probes" (
+  first: Sample,
+  others: [Sample],
+  count: FewKeys,
+) {
+  samples = [first] + others.first_items(3)
+  widths = samples.flat_map(sample => List.filled(1 << sample.copies, sample.width()))
+  var rng = random.new(1), filter = Filter(2048 * count, widths, expected_keys: count)
+  keys = List.filled_by(count, n => ((n - 32) << 57) + rng.below(1 << 55))
+  filter.add_all(keys)
+
+  for sample in samples {
+    width = sample.width()
+    for key in keys {
+      expect filter.query(key + width, key + 2 * width - 1) == :empty
+
+      // These end beside the key, end at it, lie around it, start at it and start beside it.
+      for low in [key - width, key - width + 1, key - width / 2, key, key + 1] {
+        expect filter.query(low, low + width - 1) is not :possibly_occupied(:out_of_probes(_))
+      }
+    }
+  }
+}
