@@ -29,6 +29,8 @@
   hits, counting 8,192 probes as one false hit. If no number of keys gets there, it plans for one.
 - The division is fixed when the filter is made. It assumes the default probe budget, and that empty
   ranges lie a few of their own widths from a key.
+- If a query of the widest sample could spend the default probes on its way to a key, scales are
+  added between the others. That's only done if each adds at most 0.05% to the forecast.
 - Adding more than `expected_keys` is allowed, and only brings more false hits.
 - A merged filter keeps its own `budget_bits` and `expected_keys`.
 - A query with `max_probes: 0` always answers that it ran out of probes.

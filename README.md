@@ -56,8 +56,11 @@ These are false hits on empty ranges, among a million random keys.
 - Keys in one block of the finest scale can't be told apart, and wide samples get a coarse finest
   scale. If your ranges often end right beside a key, add smaller widths down to 1, and more bits.
 - With too few bits for all the samples, the filter gives up on some widths to serve the others.
-- If the samples are far apart, as 1 and 2^30 are, the scales between them may be left out. A wide
-  range that holds a key then tends to run out of probes.
+  The rarest go first.
+- If the samples are far apart, the scales between them are only stored when there are bits to
+  spare. Until then, a wide range that holds or touches a key tends to run out of probes. Samples of
+  1 and 86,400,000 (a day in milliseconds) need about 80 bits a key to avoid that, or about 48 if
+  you also list 100, 10,000 and 1,000,000.
 
 At that size a probe took about 25 ns and adding a key 15 to 65 ns. At 20 million keys, a probe took
 about 80 ns. To measure your machine, build with `stet build bench/main.stet -o tmp/bench`, and run
@@ -112,5 +115,6 @@ the whole budget to scales of different widths.
 - That the hash spreads keys evenly, and independently at each scale.
 - How well the division suits the samples. It's compared with plans for other widths and with an
   even division, and its forecast is compared with real queries. It isn't always the best one.
+- That with plenty of bits, every sample width is served, and none runs out of probes beside a key.
 - Exactly how many probes a query takes, which is compared with a plain version at each budget.
 - That the default is 1,024 probes, and which reason and message a refusal gives.

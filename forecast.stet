@@ -73,6 +73,11 @@ pub fn Workload.hash_count(self, word_count: Size) -> HashCount {
   (@bits_per_key(word_count) * 0.693).round().to_int_clamped(1, max_hashes)
 }
 
+// Returns how many words give each key this many bits, or the most that any budget has.
+pub fn Workload.words_for(self, bits_per_key: Size) -> Size {
+  (@key_count * F64(bits_per_key) / F64(word_bits)).ceil().to_int_clamped(0, scale.max_words)
+}
+
 fn Workload.false_hit_rate(self, word_count: Size) -> F64 {
   hashes = @hash_count(word_count)
   (1.0 - (-F64(hashes) / @bits_per_key(word_count)).exp()).powi(hashes)

@@ -1,5 +1,6 @@
 // Divides a budget of words among the scales. It starts with all of them in one scale, and moves
-// ever smaller parcels from scale to scale for as long as the forecast improves.
+// ever smaller parcels from scale to scale for as long as the forecast improves. Then it spends any
+// spare bits on bridges, which are scales that fill the long steps between the others.
 
 import ./forecast { Division, Width, Workload }
 import ./scale { Shape, Shift, WordCount, max_shift, max_words }
@@ -12,6 +13,19 @@ const max_moves = 256
 
 // A budget is said to serve its keys well if the forecast is no worse than 2% of false hits.
 const acceptable_cost = 0.02
+
+// Bridges are needed if a walk down to a key could take all of a query's probes. They then cut it
+// to under half of them, which leaves the rest for their own false hits.
+const long_walk = F64(forecast.default_max_probes)
+const bridged_walk = long_walk / 2.0
+
+// A bridge gets enough bits to let only 3 empty blocks in 1,000 through, or this part of the budget
+// if that's more.
+const bridge_bits_per_key = 12
+const bridge_share = 32
+
+// Bits count as spare if each bridge adds no more than 0.05% of false hits to the forecast.
+const bridge_cost = 0.0005
 
 // Returns about the most keys that the budget can serve well, or 1 if it can't serve any well.
 // A fixed number of bits per key wouldn't do, since a wide mix of widths needs ten times as many as
@@ -65,7 +79,7 @@ fn divide(word_count: WordCount, workload: Workload) -> Division {
     parcel /= 2
   }
 
-  division
+  bridged(division, workload) else division
 }
 
 // Returns the division after the best move of a parcel, or none if no move lowers the cost.
@@ -84,6 +98,77 @@ fn improved(division: Division, parcel: Size, workload: Workload) -> Division? {
   }
 
   best
+}
+
+// Returns the division with the bridges that it needs, or none if it can't spare the bits for all.
+// The forecast is for the average empty range, so it wouldn't ask for them: they serve the ranges
+// that hold or touch a key, and the widths that are rare among the samples.
+fn bridged(division: Division, workload: Workload) -> Division? {
+  proved require division.sum() <= max_words
+  claim if result is some(filled) { filled.sum() == division.sum() }
+
+  if next_bridge(division, workload.widest_shift, long_walk) is none { return division }
+
+  words = max(workload.words_for(bridge_bits_per_key), division.sum() / bridge_share)
+  var filled = division, highest_cost = workload.cost(division)
+  for _ in 0..max_shift {
+    shift = next_bridge(filled, workload.widest_shift, bridged_walk) else {
+      return if workload.cost(filled) <= highest_cost { filled } else { none }
+    }
+
+    filled = try with_bridge(filled, shift, words)
+    highest_cost += bridge_cost
+  }
+
+  // There are too few words to go around, so each bridge has opened another long step.
+  none
+}
+
+// Returns the middle of the longest step between scales, or none if any walk to a key takes under
+// `limit` probes. At each scale, a walk may probe every block of the occupied one above.
+fn next_bridge(division: Division, widest_shift: Shift, limit: F64) -> Shift? {
+  // The first step is from the widest sample, which is less than two blocks of its own shift.
+  var above = widest_shift + 1, walk = 0.0, longest_step = 0, middle: Shift = 0
+  for shift in reverse 0..widest_shift + 1 {
+    if division[shift] == 0 { continue }
+    step = above - shift
+    walk += 2.0.powi(step)
+    if step > longest_step { (longest_step, middle) = (step, shift + step / 2) }
+    above = shift
+  }
+
+  if walk < limit { none } else { middle }
+}
+
+// Takes a bridge's words from the other scales, an eighth at a time, or returns none if it can't.
+fn with_bridge(take division: Division, shift: Shift, words: Size) -> Division? {
+  proved require division.sum() <= max_words
+  claim if result is some(filled) { filled.sum() == (old division).sum() }
+
+  for part in 0..8 {
+    parcel = (words + part) / 8
+    largest = division.find_max_by(held => held) else panic("a division is never empty")
+
+    // In a filter for a few keys, each scale may be down to one word, and then one has to go.
+    from = if division[largest] > parcel { largest } else { try most_crowded(division) }
+    if division[from] < parcel { return none }
+    division = moved(division, from, shift, parcel)
+  }
+
+  division
+}
+
+// Returns the scale whose two neighbors are closest to each other, or none if no scale has two.
+fn most_crowded(division: Division) -> Shift? {
+  var crowded: Shift? = none, shortest_span = max_shift + 1
+  for shift in 1..max_shift {
+    if division[shift] == 0 { continue }
+    finer = division[..shift].find_last_where(held => held > 0) else continue
+    coarser = shift + 1 + (division[shift + 1..].find_where(held => held > 0) else continue)
+    if coarser - finer < shortest_span { (crowded, shortest_span) = (shift, coarser - finer) }
+  }
+
+  crowded
 }
 
 fn moved(take division: Division, from: Shift, to: Shift, words: Size) -> Division {

@@ -43,3 +43,9 @@ test "a budget serves fewer keys when the widths are more varied" {
 test "a budget that can serve no key well is planned for one" {
   expect capacity(1, [1, 1 << 30, 1 << 60]) == 1
 }
+
+test "spare bits fill a long step between scales, and scarce ones don't" {
+  widths: List<Width> = [1, 86_400_000]
+  expect shapes_for(32, widths).map(shape => shape.shift) == [24, 22, 20, 0]
+  expect shapes_for(128, widths).map(shape => shape.shift) == [25, 21, 14, 7, 0]
+}

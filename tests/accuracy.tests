@@ -77,6 +77,13 @@ test "with enough bits, a width that's rare among the samples is served too" {
   for width in [1, 1_000_000] { expect false_hit_percent(filter, width, 4 * width) < 1.0 }
 }
 
+// Its 32 words would each be a scale, nearly all for the commoner width.
+test "a filter for one key serves far-apart widths too" {
+  var filter = Filter(2048, [1 << 52] + List.filled(128, 1 << 28), expected_keys: 1)
+  filter.add(12_345)
+  for width in [1 << 28, 1 << 52] { expect filter.query(12_346, 12_345 + width) == :empty }
+}
+
 // 64 keys leave room for ranges of up to 2^55 between them.
 type FewKeys = Int where 1 <= it <= 64
 type SampleShift = Int where 0 <= it <= 54
