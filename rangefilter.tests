@@ -238,6 +238,16 @@ test "each sample counts, however many there are and wherever it's listed" {
   expect Filter(48_000, [1, 1 << 30], expected_keys).scales() != planned.scales()
 }
 
+test "filters merge if their samples are the same, even huge ones in another order" {
+  year_in_nanoseconds = 365 * 86_400 * 1_000_000_000
+  widths = List.filled_by(3, n => year_in_nanoseconds + n * 1_000_000_007)
+  var filter = Filter(204_800, widths, expected_keys: 100)
+  var other = Filter(204_800, widths.reversed(), expected_keys: 100)
+  other.add(5)
+  filter.merge(other)
+  expect filter.query(5, 5) == :possibly_occupied(:matched(5))
+}
+
 test "a large filter is planned for all of its keys" {
   filter = Filter(20_000_000, [1], expected_keys: 2_000_000)
   expect filter.scales() == [ScaleInfo { block_width: 1, bits: 20_000_000, hash_count: 7 }]
