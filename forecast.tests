@@ -1,3 +1,5 @@
+import random
+
 // With 64 keys, a scale's words are also its bits per key.
 fn cost_of(widths: [Width], scales: [(Shift, Size)]) -> F64 {
   var division: Division = [0; max_shift + 1]
@@ -33,4 +35,13 @@ test "each sample counts equally, in any order" {
 
 test "a cost is never negative, huge or NaN" (width: Width, scales: [(Shift, Size)]) {
   expect 0.0 <= cost_of([width], scales) < 2.0
+}
+
+// The planner sees the samples only through a Workload, and the least difference can tip a tie.
+test "the order of the samples makes no difference at all" (shift: Shift, count: u8, seed: u64) {
+  var rng = random.new(seed), widths = List<Width>()
+  for _ in 0..=count { widths.push(1 + rng.below(1 << shift)) }
+  listed = Workload(widths, 64)
+  rng.shuffle(edit widths)
+  expect Workload(widths, 64) == listed
 }
