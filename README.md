@@ -39,7 +39,7 @@ which is far wider than the samples. demo/main.stet merges two calendars. Build 
 | `add(key)`, `add_all(keys)` | Adds keys. `add_all` is faster for a large batch. Keys can't be removed. |
 | `query(low, high, max_probes)` | Asks about the keys from `low` to `high`, **both included**. A probe is one lookup at one scale, and `max_probes` is a Size that defaults to 1,024. It fails with `ReversedRange` if `low > high`. |
 | `search(low, high, max_probes)` | The same, but returns the number of probes too. |
-| `merge(other)` | Adds another filter's keys. It fails with `DifferentScales` unless both divided their bits alike, as they do if they were made from the same arguments. Set `expected_keys` to the number of keys after merging. |
+| `merge(other)` | Adds another filter's keys. It fails with `DifferentScales` unless both divided their bits alike, as they do if they were made from the same arguments, with the widths in any order. Set `expected_keys` to the number of keys after merging. |
 | `scales()` | Lists each scale's block width, bits and number of hashes. |
 
 ## Choosing a budget
@@ -116,5 +116,6 @@ the whole budget to scales of different widths.
 - How well the division suits the samples. It's compared with plans for other widths and with an
   even division, and its forecast is compared with real queries. It isn't always the best one.
 - That with plenty of bits, every sample width is served, and none runs out of probes beside a key.
+- That the order of the sample widths makes no difference.
 - Exactly how many probes a query takes, which is compared with a plain version at each budget.
 - That the default is 1,024 probes, and which reason and message a refusal gives.

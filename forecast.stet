@@ -29,17 +29,19 @@ pub type Workload { bands: List<Band>, key_count: F64, pub readonly widest_shift
 pub fn Workload.new(widths: [Width], key_count: Int) -> Workload {
   require widths.size >= 1, key_count >= 1
 
-  var counts = [0.0; max_shift + 1], blocks = [0.0; max_shift + 1]
+  // These sums are exact, or the order of the samples could change the plan and prevent a merge.
+  var counts = [0; max_shift + 1], spans = [i128(0); max_shift + 1]
   for width in widths {
     shift = width.bit_width() - 1
-    counts[shift] += 1.0
-    blocks[shift] += 1.0 + F64(width - 1) / F64(1 << shift)
+    counts[shift] += 1
+    spans[shift] += width - 1
   }
 
   var bands = List<Band>(), widest_shift: Shift = 0
   for shift, count in counts {
-    if count == 0.0 { continue }
-    bands.push(Band { shift, blocks: blocks[shift] / count, share: count / F64(widths.size) })
+    if count == 0 { continue }
+    blocks = (F64(count) + F64(spans[shift]) / F64(1 << shift)) / F64(count)
+    bands.push(Band { shift, blocks, share: F64(count) / F64(widths.size) })
     widest_shift = shift
   }
 
