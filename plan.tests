@@ -47,5 +47,8 @@ test "a budget that can serve no key well is planned for one" {
 test "spare bits fill a long step between scales, and scarce ones don't" {
   widths: List<Width> = [1, 86_400_000]
   expect shapes_for(32, widths).map(shape => shape.shift) == [24, 22, 20, 0]
+
+  // Here a bridge would cost a little more than the 0.05% of false hits that it's allowed.
+  expect shapes_for(64, widths).map(shape => shape.shift) == [25, 22, 19, 14, 0]
   expect shapes_for(128, widths).map(shape => shape.shift) == [25, 21, 14, 7, 0]
 }
