@@ -9,6 +9,14 @@
   and on a tight budget an even division would serve them better: a calendar with 12 bits a key and
   samples of 60 gets 15% of false hits, where an even division gets 7%. With 16 bits the plan wins,
   by 0.4% to 4%. To do better, a caller would have to say how its keys cluster.
+  The plan may also give up on a width that runs would make cheap: ids in runs of 1,000, with 8 bits
+  a key and samples of 1, 1,000 and 1,000,000, get no range of the widest ruled out.
+- **Should a modest budget favor ranges that hold or touch a key?** The plan is for empty ranges
+  near a key, and only spare bits go to the others. With samples of 1 and 86,400,000 and 64 bits a
+  key, 90% of the wide ranges that hold or touch a key run out of probes. With 80 bits none do.
+  Serving them sooner would bring more false hits on the other ranges.
+- **Should a filter be saved?** The spec doesn't ask for it, so a filter can't be written out or
+  read back, and a storage engine has to rebuild it at each start. A format would freeze the hash.
 - **Which filters can be merged?** Hashed bits can't be moved to a table of another size, so only
   filters that divided their bits the same way are merged. Others are refused.
 - **Does the budget cover bookkeeping?** It's taken to cover the scales' bits, as the spec words it,

@@ -54,9 +54,10 @@ These are false hits on empty ranges, among a million random keys.
 | 32 | 1, 60 and 3,600 | 0.02% | 0.04% | 0.2% | 7 |
 
 - Keys in one block of the finest scale can't be told apart, and wide samples get a coarse finest
-  scale. If your ranges often end right beside a key, add smaller widths down to 1, and more bits.
+  scale. If your ranges often end right beside a key, add smaller widths in steps down to 1, and
+  more bits.
 - With too few bits for all the samples, the filter gives up on some widths to serve the others.
-  The rarest go first.
+  Rare ones tend to go first.
 - If the samples are far apart, the scales between them are only stored when there are bits to
   spare. Until then, a wide range that holds or touches a key tends to run out of probes. Samples of
   1 and 86,400,000 (a day in milliseconds) need about 80 bits a key to avoid that, or about 48 if
@@ -102,7 +103,8 @@ holds a key. If yours are short, give enough bits that `scales()` ends with a bl
   `scales()` reports each scale as it's stored.
 - A filter is refused only for a budget out of range, no widths, or a width or `expected_keys`
   below 1. A query is refused only if its ends are swapped.
-- Planning and queries end, and no call panics, short of running out of memory.
+- Planning and queries end, and no call panics, short of running out of memory. A negative
+  `max_probes` isn't a Size, so it panics in your own code, before the call.
 
 The proofs count the scales' bits, and not the memory around them. They take the hash as it is, and
 would hold for one that sent every key to the same bit. Of the plan, they only say that it hands out
