@@ -1,29 +1,13 @@
 # Notes
 
 ## Open questions about the spec
-- **How many keys will come?** The spec gives the filter only a budget and sample widths, but the
-  best division also depends on the number of keys. So a caller may give `expected_keys`, and
-  without it the filter plans for as many keys as the budget can serve well.
-- **Should the division allow for keys in runs?** The bits are divided before any key is seen, so
-  the plan takes each key to have a block of its own at every scale. Runs share their coarse blocks,
-  and on a tight budget an even division would serve them better: a calendar with 12 bits a key and
-  samples of 60 gets 15% of false hits, where an even division gets 7%. With 16 bits the plan wins,
-  by 0.4% to 4%. To do better, a caller would have to say how its keys cluster.
-  The plan may also give up on a width that runs would make cheap: ids in runs of 1,000, with 8 bits
-  a key and samples of 1, 1,000 and 1,000,000, get no range of the widest ruled out.
-- **Should a modest budget favor ranges that hold or touch a key?** The plan is for empty ranges
-  near a key, and only spare bits go to the others. With samples of 1 and 86,400,000 and 64 bits a
-  key, 90% of the wide ranges that hold or touch a key run out of probes. With 80 bits none do.
-  Serving them sooner would bring more false hits on the other ranges.
-- **Should a filter be saved?** The spec doesn't ask for it, so a filter can't be written out or
-  read back, and a storage engine has to rebuild it at each start. A format would freeze the hash.
-- **Which filters can be merged?** Hashed bits can't be moved to a table of another size, so only
-  filters that divided their bits the same way are merged. Others are refused.
-- **Does the budget cover bookkeeping?** It's taken to cover the scales' bits, as the spec words it,
-  and not the few words that describe each scale.
+- **Is a saved filter damaged if its scales leave a word or more of its budget unused?** This
+  release never saves one, but the rule is only that the bits stay within the budget, and loading
+  keeps the saved scales however the package would divide that budget now. So it's loaded.
 
 ## Rules that must always hold
-1. A range that holds a key I added is never called empty.
+1. A range that holds a key I added is never called empty, through any sequence of adding, merging,
+   saving and loading.
 2. Merging loses no key of either filter, and a merge that's refused changes nothing.
 3. A query never makes more probes than I allowed. If it runs out, it answers "possibly occupied",
    and says that this is why.
@@ -31,15 +15,27 @@
 5. A hit at a coarse scale is checked at the finer ones, so "possibly occupied" always has a cause:
    a key of the range that passes every scale, or a probe budget that's spent.
 6. The bits go where my sample widths need them.
+7. What I saved always loads, as the same filter, on any machine and in every later release.
+8. Saved bytes with one byte changed, cut short or with more at the end are always refused. Other
+   accidental damage slips through at most about once in four billion times.
+9. Whatever the bytes, loading never panics and takes memory only in proportion to their length, and
+   a filter that it returns keeps rules 3 and 4.
+10. Filters with the same budget, expected keys, scales and set of keys save to the same bytes.
+11. An empty filter that's made like another can always be merged with it.
 
 ## Other rules
 - A budget "serves its keys well" if the forecast for the sample queries is at most 2% of false
   hits, counting 8,192 probes as one false hit. If no number of keys gets there, it plans for one.
 - The division is fixed when the filter is made. It assumes the default probe budget, and that empty
   ranges lie a few of their own widths from a key.
+- The division makes no allowance for keys in runs, which share their coarse blocks. On a tight
+  budget, an even division may serve them better.
 - If a query of the widest sample could spend the default probes on its way to a key, scales are
   added between the others. That's only done if each adds at most 0.05% to the forecast.
 - Adding more than `expected_keys` is allowed, and only brings more false hits.
 - A merged filter keeps its own `budget_bits` and `expected_keys`.
 - A query with `max_probes: 0` always answers that it ran out of probes.
 - Hashes have no secret seed, so someone who picks the keys can cause false hits, but never a miss.
+- The budget covers the scales' bits alone, and not the few words that describe each scale.
+- Bytes that have the whole marker but end inside the version are damaged. Once the version is
+  whole, an unknown one is reported as that, whatever follows it.
