@@ -131,6 +131,16 @@ fn Filter.of_shapes(shapes: [Shape], budget_bits: Size, expected_keys: Int) -> F
   Filter { layers: shapes.map(shape => Scale(shape)), budget_bits, expected_keys }
 }
 
+// Makes a filter with the same budget, expected keys and scales as this one, and no keys. The two
+// can always be merged.
+pub fn Filter.empty_like(self) -> Filter {
+  claim result.budget_bits == @budget_bits and result.expected_keys == @expected_keys
+  claim result.has_scales_of(self)
+  claim result.is_blank() and every key: Int { not result.admits(key) }
+
+  Filter.of_shapes(@shapes(), @budget_bits, @expected_keys)
+}
+
 // Says how the budget was divided, from the coarsest scale to the finest.
 pub fn Filter.scales(self) -> List<ScaleInfo> {
   claim result.sum(info => info.bits) == @stored_bits() <= @budget_bits

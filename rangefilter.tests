@@ -198,6 +198,25 @@ test "filters made from other arguments merge if their scales agree, and keep th
   expect filter.budget_bits == 640 and filter.expected_keys == 64
 }
 
+test "an empty filter like another has its figures and scales, and none of its keys" {
+  var filter = Filter(1000, [1, 60], expected_keys: 20)
+  filter.add(5)
+  expect filter.empty_like() == Filter(1000, [1, 60], expected_keys: 20)
+}
+
+test "an empty filter like another merges with it, whatever its scales" (
+  shifts: u8,
+  a: [Int],
+  b: [Int],
+) {
+  var filter = cramped_filter(shifts, a)
+  var other = filter.empty_like()
+  expect other == cramped_filter(shifts, [])
+  other.add_all(b)
+  filter.merge(other)
+  expect filter == cramped_filter(shifts, a + b)
+}
+
 test "a filter that can't be planned is refused, with the reason" {
   expect Filter(63, [1]) fails :budget_out_of_range(63)
   expect Filter(-1, [1]) fails :budget_out_of_range(-1)
