@@ -5,9 +5,12 @@ pub module
 
 must not panic
 
+import crc
 import ./forecast { Width, Workload }
 import ./plan
 import ./scale { Scale, Shape, word_bits }
+
+part saving
 
 // The bits are divided so that queries of the sample widths seldom need this many probes.
 pub const default_max_probes = forecast.default_max_probes
