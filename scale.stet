@@ -43,6 +43,12 @@ pub fn Scale.new(shape: Shape) -> Scale {
   Scale { shape, words: List.filled(shape.word_count, u64(0)) }
 }
 
+pub fn Scale.of_words(shape: Shape, take words: List<u64>) -> Scale {
+  require words.size == shape.word_count
+
+  Scale { shape, words }
+}
+
 // Makes one probe. It's false only if no key was added to the block that this key is in.
 pub fn Scale.has(self, key: Int) -> Bool {
   claim result == @holds(key)
