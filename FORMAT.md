@@ -37,3 +37,44 @@ A reader gives the first of these reasons that applies.
 3. **Damaged:** the checksum is wrong, a field is missing or has a value that isn't allowed, or the
    last scale doesn't end exactly 4 bytes before the end. Check that a scale's words are there
    before you allocate for them.
+
+## Hashing
+A key is a signed 64-bit integer. At each scale it has one bit for each `round` from 0 to
+`hash_count` - 1, and adding the key sets those bits at every scale. No other bits are set.
+
+    prefix = key >> shift          (keeping the sign, so that it rounds down)
+
+Take `prefix` as an unsigned 64-bit number, by two's complement. In the next four lines, sums and
+products wrap at 2^64, `>>` brings in zeros, and `^` is exclusive or.
+
+    x    = prefix * 0x9E3779B97F4A7C15 + (16 * shift + round + 1) * 0xD1B54A32D192ED03
+    x    = (x ^ (x >> 30)) * 0xBF58476D1CE4E5B9
+    x    = (x ^ (x >> 27)) * 0x94D049BB133111EB
+    hash = x ^ (x >> 31)
+
+    word = the high 64 bits of the 128-bit product hash * word_count
+    bit  = hash & 63
+
+The key's bit is the one worth 2^`bit` in `words[word]`, counting the words from 0.
+
+| `key` | `shift` | `round` | `word_count` | `hash` | `word` | `bit` |
+|-:|-:|-:|-:|-|-:|-:|
+| 0 | 0 | 0 | 1 | 0x8209B480FAED1B10 | 0 | 16 |
+| 30000 | 9 | 4 | 106 | 0xA1A91C6D0D8FF15C | 66 | 28 |
+| -1000 | 4 | 1 | 1000003 | 0x241C8F5F09F0A3FD | 141061 | 61 |
+| 9223372036854775807 | 0 | 7 | 17179869185 | 0x19EC7B8EDA409EBF | 1739714107 | 63 |
+| -9223372036854775808 | 62 | 15 | 281474976710656 | 0xB7890AC4387B16CA | 201799219034235 | 10 |
+
+## Answering a query
+A *probe* of a key at a scale *hits* if all `hash_count` of the key's bits are set there. The key's
+block at that scale ends at `key | (2^shift - 1)`. To ask about the keys from `low` to `high`, both
+included, start with `key = low` at the first scale, and repeat these steps.
+1. If all the allowed probes have been made, the answer is "out of probes" at `key`.
+2. Probe `key` at this scale.
+3. If it hits at the last scale, the answer is "matched" at `key`. If it hits at another, go on to
+   the next scale.
+4. If it misses, let `last` be the end of the key's block at this scale. If `last >= high`, the
+   answer is "empty". Otherwise go back a scale for as long as there's one before, and the key's
+   block there also ends at `last`. Then set `key = last + 1`.
+
+test/other_reader.py does this in Python, on the saved filters in tests/version_1/.

@@ -186,6 +186,7 @@ spec fn covers(words: [u64], earlier: [u64]) -> Bool {
 }
 
 // The shift is hashed too, so that a false hit at one scale says nothing about the next.
+// Saved filters depend on every detail of this, even `max_hashes`, so it can't change (FORMAT.md).
 fn Shape.spot(self, prefix: Int, round: Int) -> Spot {
   require 0 <= round < max_hashes
   claim result.word < @word_count and result.mask != 0

@@ -66,3 +66,17 @@ test "a huge scale uses all of its words and bits evenly" {
     expect 55 <= spots.count(spot => spot.mask == u64(1) << part) <= 145
   }
 }
+
+// Saved filters depend on these, even those that are too large to keep as samples.
+test "the hash gives the examples in FORMAT.md" {
+  (key, shift, round, word_count, word, bit) = each(
+    (0, 0, 0, 1, 0, 16),
+    (30_000, 9, 4, 106, 66, 28),
+    (-1_000, 4, 1, 1_000_003, 141_061, 61),
+    (Int.max_value(), 0, 7, (1 << 34) + 1, 1_739_714_107, 63),
+    (Int.min_value(), 62, 15, 1 << 48, 201_799_219_034_235, 10),
+  )
+
+  shape = Shape { shift, word_count, hash_count: 16 }
+  expect shape.spot(key >> shift, round) == Spot { word, mask: u64(1) << bit }
+}

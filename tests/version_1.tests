@@ -1,0 +1,38 @@
+// The files in version_1/ were saved by the first release that could save. Users have such files,
+// so never make these again: if a test here fails, the change would lose their keys.
+import rangefilter { Filter, ScaleInfo }
+
+const filter_a: [u8] = embed "version_1/filter_a.bin"
+
+// It has every shift and every number of hashes, and the largest budget and expected keys.
+const limits: [u8] = embed "version_1/limits.bin"
+
+fn expect_holds_exactly(bytes: [u8], keys: [Int]) {
+  loaded = Filter.load(bytes)
+  for key in keys {
+    expect loaded.query(key, key) == :possibly_occupied(:matched(key))
+  }
+
+  // This starts from the saved scales, so that the planner is free to change.
+  var rebuilt = loaded.empty_like()
+  rebuilt.add_all(keys)
+  expect rebuilt == loaded
+  expect rebuilt.save() == bytes
+}
+
+test "a planned filter from version 1 loads with all of its keys" {
+  expect_holds_exactly(filter_a, List.filled_by(1000, n => n * 10_000))
+}
+
+test "a filter at the limits of version 1 loads with all of its keys" {
+  keys = [Int.min_value(), -1_234_567_890_123_456_789, -1, 0, 1_800_000_000_000, Int.max_value()]
+  expect_holds_exactly(limits, keys)
+
+  loaded = Filter.load(limits)
+  expect loaded.budget_bits == 1 << 54 and loaded.expected_keys == Int.max_value()
+  expect loaded.scales().reversed() == List.filled_by(63, shift => ScaleInfo {
+    block_width: 1 << shift,
+    bits: 64 * (2 + shift % 5),
+    hash_count: 1 + shift % 16,
+  })
+}
