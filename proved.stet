@@ -1,9 +1,9 @@
 // The package's promises that span several calls. This file is only here for its proofs.
 import ./rangefilter { Filter }
 
-pub type Change = add(Int) | add_all(List<Int>) | merge(Filter)
+pub type Change = add(Int) | add_all(List<Int>) | merge(Filter) | save_and_load
 
-// Once a key is added, no range around it is called empty, whatever is added or merged in later.
+// Once a key is added, no range around it is called empty, whatever changes follow.
 pub fn finds_added_key(take filter: Filter, key: Int, changes: [Change], query: Query) -> Bool {
   require query.low <= key <= query.high
   claim succeeds and result
@@ -40,19 +40,39 @@ pub fn merges_if_made_alike(
   target_changes: [Change],
   source_changes: [Change],
 ) -> Bool {
-  claim result
+  claim succeeds and result
 
   var target = Filter(budget_bits, widths, expected_keys) catch _ { return true }
   var source = Filter(budget_bits, widths, expected_keys) catch _ { return false }
+  prove target.has_scales_of(source)
   apply(edit target, target_changes)
   apply(edit source, source_changes)
   target.merge(source) catch _ { return false }
   true
 }
 
+// So can a filter and an empty one that was made like it.
+pub fn merges_if_made_like(
+  take target: Filter,
+  target_changes: [Change],
+  source_changes: [Change],
+) -> Bool {
+  claim succeeds and result
+
+  var source = target.empty_like()
+  apply(edit target, target_changes)
+  apply(edit source, source_changes)
+  target.merge(source) catch _ { return false }
+  true
+}
+
+// What was saved always loads, and nothing can tell it from the original.
+pub proof fn loads_as_saved(filter: Filter) { claim identical(Filter.load(filter.save()), filter) }
+
 pub data Query { low: Int, high: Int, max_probes: Size }
 
 fn apply(edit filter: Filter, changes: [Change]) {
+  claim succeeds
   claim filter.has_scales_of(old filter)
   claim every key: Int {
     if (old filter).admits(key) { filter.admits(key) }
@@ -63,6 +83,7 @@ fn apply(edit filter: Filter, changes: [Change]) {
       :add(key) => filter.add(key)
       :add_all(keys) => filter.add_all(keys)
       :merge(other) => filter.merge(other) catch _ {}
+      :save_and_load => filter = Filter.load(filter.save())
     }
   }
 }

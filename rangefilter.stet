@@ -73,6 +73,7 @@ pub type Filter {
   pub readonly expected_keys: Int,
 }
   claim @stored_bits() <= @budget_bits
+  claim @budget_bits <= max_budget_bits and @expected_keys >= 1
   claim every method {
     @budget_bits == old @budget_bits and @expected_keys == old @expected_keys
   }
@@ -127,6 +128,7 @@ pub fn Filter.new(budget_bits: Int, widths: [Int], expected_keys: Int? = none) -
 fn Filter.of_shapes(shapes: [Shape], budget_bits: Size, expected_keys: Int) -> Filter {
   proved require shapes.size >= 1 and scale.is_coarsest_first(shapes)
   proved require shapes.sum(shape => shape.word_count) * word_bits <= budget_bits
+  proved require budget_bits <= max_budget_bits and expected_keys >= 1
   claim result.budget_bits == budget_bits and result.expected_keys == expected_keys
   claim result.stored_bits() == shapes.sum(shape => shape.word_count) * word_bits
   claim result.is_blank() and every key: Int { not result.admits(key) }

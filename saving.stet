@@ -34,12 +34,20 @@ BadBytes is Shown {
 
 // Returns how many bytes `save` would give, without making them.
 pub fn Filter.saved_size(self) -> Size {
+  claim result == scales_end(@layers) + 4
+  claim result <= @stored_bits() / 8 + 64 + 16 * @layers.size
+
+  proof scales_are_few(@layers)
   words = @layers.sum(layer => layer.words.size)
   header_size + shape_size * @layers.size + word_size * words + checksum_size
 }
 
 // Returns the filter as bytes, which are the same on every machine.
 pub fn Filter.save(self) -> List<u8> {
+  claim @is_saved_as(result) and result.size == @saved_size()
+  claim terminates
+
+  proof scales_are_few(@layers)
   var bytes = List<u8>()
   bytes.reserve_exact(@saved_size())
   bytes.extend(marker)
@@ -47,12 +55,21 @@ pub fn Filter.save(self) -> List<u8> {
   bytes.put_le32(u32(@layers.size))
   bytes.put_le_i64(@budget_bits)
   bytes.put_le_i64(@expected_keys)
-  for layer in @layers { put_scale(edit bytes, layer) }
+  for done, layer in @layers {
+    invariant bytes.size == scales_end(@layers[..done])
+    invariant @has_header(bytes) and has_scales(bytes, @layers[..done])
+
+    put_scale(edit bytes, layer)
+  }
+
   bytes.put_le32(crc.crc32(0, bytes))
   bytes
 }
 
 fn put_scale(edit bytes: List<u8>, layer: Scale) {
+  claim bytes.size == old bytes.size + 16 + 8 * layer.words.size
+  claim bytes[..old bytes.size] == old bytes and has_scale(bytes, old bytes.size, layer)
+
   bytes.put_le32(u32(layer.shape.shift))
   bytes.put_le32(u32(layer.shape.hash_count))
   bytes.put_le_i64(layer.shape.word_count)
@@ -62,6 +79,17 @@ fn put_scale(edit bytes: List<u8>, layer: Scale) {
 // Returns the filter that was saved as exactly these bytes, with the scales that it had then. It
 // refuses bytes that were damaged by accident, but can't tell if they were forged.
 pub fn Filter.load(bytes: [u8]) -> Filter fails BadBytes {
+  claim if succeeds { result.is_saved_as(bytes) }
+  claim every filter: Filter {
+    if filter.is_saved_as(bytes) { succeeds and identical(result, filter) }
+  }
+
+  claim (fails :not_a_filter) == not bytes.starts_with("RANGEFLT")
+  claim (fails :unknown_version(_))
+    == (bytes.starts_with("RANGEFLT") and bytes.size >= 12 and bytes.load_le32(8) != 1)
+  claim if fails :unknown_version(number) { number == bytes.load_le32(8) }
+  claim terminates
+
   if not bytes.starts_with(marker) { fail :not_a_filter }
 
   // Another version may have another checksum, so this comes first.
@@ -77,6 +105,7 @@ pub fn Filter.load(bytes: [u8]) -> Filter fails BadBytes {
   if not (min_budget_bits <= budget_bits <= max_budget_bits) or expected_keys < 1 { fail :damaged }
 
   layers = read_scales(body, count: body.load_le32(12)) else fail :damaged
+  proof scales_are_few(layers)
   if layers.is_empty() or layers.sum(layer => layer.words.size) * word_bits > budget_bits {
     fail :damaged
   }
@@ -86,9 +115,41 @@ pub fn Filter.load(bytes: [u8]) -> Filter fails BadBytes {
 
 // Returns none unless this many scales, each finer than the last, fill the body after its header.
 fn read_scales(body: [u8], count: Size) -> List<Scale>? {
+  claim if result is some(layers) {
+    layers.size == count
+      and descends(layers)
+      and scales_end(layers) == body.size
+      and has_scales(body, layers)
+  }
+
+  claim every saved: List<Scale> {
+    if saved.size == count
+        and descends(saved)
+        and scales_end(saved) == body.size
+        and has_scales(body, saved) {
+      result is some(layers) and identical(layers, saved)
+    }
+  }
+
   var layers = List<Scale>(), at: Size = header_size
-  for _ in 0..count {
+  for done in 0..count {
+    invariant layers.size == done
+      and descends(layers)
+      and at == scales_end(layers)
+      and has_scales(body, layers)
+    invariant every saved: List<Scale> {
+      if saved.size == count and has_scales(body, saved) { identical(layers, saved[..done]) }
+    }
+
+    prove every saved: List<Scale> {
+      if saved.size == count and has_scales(body, saved) { has_scale(body, at, saved[done]) }
+    }
+
     layer = try read_scale(body, at)
+    prove every saved: List<Scale> {
+      if saved.size == count and has_scales(body, saved) { identical(layer, saved[done]) }
+    }
+
     if layers.last() is some(coarser) and coarser.shape.shift <= layer.shape.shift { return none }
     at += shape_size + word_size * layer.words.size
     layers.push(layer)
@@ -98,6 +159,11 @@ fn read_scales(body: [u8], count: Size) -> List<Scale>? {
 }
 
 fn read_scale(body: [u8], at: Size) -> Scale? {
+  claim if result is some(layer) { has_scale(body, at, layer) }
+  claim every saved: Scale {
+    if has_scale(body, at, saved) { result is some(layer) and identical(layer, saved) }
+  }
+
   shape = Shape {
     shift: try scale.Shift.of(try body.le32(at)),
     hash_count: try scale.HashCount.of(try body.le32(at + 4)),
@@ -107,4 +173,53 @@ fn read_scale(body: [u8], at: Size) -> Scale? {
   // Memory is only taken for words that are really there, whatever the shape says.
   words = try body.slice(at + shape_size, at + shape_size + word_size * shape.word_count)
   Scale.of_words(shape, words.load_le64s(word => word))
+}
+
+// Version 1, as FORMAT.md gives it. Its numbers are written out, and not shared with the code, so
+// that a change to the code can't change the format too.
+pub spec fn Filter.is_saved_as(self, bytes: [u8]) -> Bool {
+  end = scales_end(@layers)
+  bytes.size == end + 4
+    and @has_header(bytes[..end])
+    and has_scales(bytes[..end], @layers)
+    and bytes.load_le32(end) == crc.crc32_of(0, bytes[..end])
+}
+
+spec fn Filter.has_header(self, bytes: [u8]) -> Bool {
+  bytes.size >= 32
+    and bytes.starts_with("RANGEFLT")
+    and bytes.load_le32(8) == 1
+    and bytes.load_le32(12) == @layers.size
+    and bytes.load_le64(16) == @budget_bits
+    and bytes.load_le64(24) == @expected_keys
+}
+
+spec fn has_scales(bytes: [u8], layers: [Scale]) -> Bool {
+  every at, layer in layers { has_scale(bytes, scales_end(layers[..at]), layer) }
+}
+
+spec fn has_scale(bytes: [u8], start: Int, layer: Scale) -> Bool {
+  0 <= start <= bytes.size - 16 - 8 * layer.words.size
+    and bytes.load_le32(start) == layer.shape.shift
+    and bytes.load_le32(start + 4) == layer.shape.hash_count
+    and bytes.load_le64(start + 8) == layer.shape.word_count
+    and every at, word in layer.words { bytes.load_le64(start + 16 + 8 * at) == word }
+}
+
+// The offset that comes after the header and these scales.
+spec fn scales_end(layers: [Scale]) -> Int {
+  32 + 16 * layers.size + 8 * layers.sum(layer => layer.words.size)
+}
+
+spec fn descends(layers: [Scale]) -> Bool {
+  every finer in 0..layers.size {
+    every coarser in 0..finer { layers[coarser].shape.shift > layers[finer].shape.shift }
+  }
+}
+
+proof fn scales_are_few(layers: [Scale]) {
+  require descends(layers)
+  claim layers.size <= 63
+
+  prove every at in 0..layers.size { layers[at].shape.shift <= 62 - at }
 }
