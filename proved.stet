@@ -69,6 +69,39 @@ pub fn merges_if_made_like(
 // What was saved always loads, and nothing can tell it from the original.
 pub proof fn loads_as_saved(filter: Filter) { claim identical(Filter.load(filter.save()), filter) }
 
+pub fn refuses_changed_byte(filter: Filter, at: Size, byte: u8) -> Bool {
+  claim result
+
+  var bytes = filter.save()
+  if at >= bytes.size or bytes[at] == byte { return true }
+  proof rangefilter.one_byte_is_not_enough(filter, bytes, at, byte)
+  bytes[at] = byte
+  is_refused(bytes)
+}
+
+pub fn refuses_cut(filter: Filter, size: Size) -> Bool {
+  claim result
+
+  bytes = filter.save()
+  if size >= bytes.size { return true }
+  proof rangefilter.size_is_fixed(filter, bytes, bytes[..size])
+  is_refused(bytes[..size])
+}
+
+pub fn refuses_extra_bytes(filter: Filter, extra: [u8]) -> Bool {
+  require extra.size >= 1
+  claim result
+
+  bytes = filter.save()
+  proof rangefilter.size_is_fixed(filter, bytes, bytes + extra)
+  is_refused(bytes + extra)
+}
+
+fn is_refused(bytes: [u8]) -> Bool {
+  _ = Filter.load(bytes) catch _ { return true }
+  false
+}
+
 pub data Query { low: Int, high: Int, max_probes: Size }
 
 fn apply(edit filter: Filter, changes: [Change]) {

@@ -10,7 +10,7 @@ import ./forecast { Width, Workload }
 import ./plan
 import ./scale { Scale, Shape, word_bits }
 
-part saving
+part saving, saving_lemmas
 
 // The bits are divided so that queries of the sample widths seldom need this many probes.
 pub const default_max_probes = forecast.default_max_probes
