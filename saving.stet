@@ -146,10 +146,6 @@ fn read_scales(body: [u8], count: Size) -> List<Scale>? {
     }
 
     layer = try read_scale(body, at)
-    prove every saved: List<Scale> {
-      if saved.size == count and has_scales(body, saved) { identical(layer, saved[done]) }
-    }
-
     if layers.last() is some(coarser) and coarser.shape.shift <= layer.shape.shift { return none }
     at += shape_size + word_size * layer.words.size
     layers.push(layer)

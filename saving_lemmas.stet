@@ -6,16 +6,9 @@ internal proof fn one_byte_is_not_enough(filter: Filter, bytes: [u8], at: Int, b
   require filter.is_saved_as(bytes), 0 <= at < bytes.size, byte != bytes[at]
   claim every other: Filter { not other.is_saved_as(bytes.with_item_at(at, byte)) }
 
+  // A change from `end` on is to the checksum itself, and leaves what it covers as it was.
   spec end = bytes.size - 4
-  spec changed = bytes.with_item_at(at, byte)
-  if at < end {
-    crc.crc32_shows_change(0, bytes[..end], at, byte)
-    prove changed[..end] == bytes[..end].with_item_at(at, byte)
-    prove changed.load_le32(end) == bytes.load_le32(end)
-  } else {
-    prove changed[..end] == bytes[..end]
-    prove changed.load_le32(end) != bytes.load_le32(end)
-  }
+  if at < end { crc.crc32_shows_change(0, bytes[..end], at, byte) }
 }
 
 // The counts in a saved filter say where it ends, so none is the start of a longer one.
@@ -25,7 +18,6 @@ internal proof fn size_is_fixed(filter: Filter, bytes: [u8], other_bytes: [u8]) 
   claim every other: Filter {
     if other.is_saved_as(other_bytes) { other_bytes.size == bytes.size }
   } by {
-    prove other.layers.size == filter.layers.size
     scales_line_up(filter, bytes, other, other_bytes, filter.layers.size)
   }
 }
@@ -36,12 +28,5 @@ proof fn scales_line_up(filter: Filter, bytes: [u8], other: Filter, other_bytes:
   require 0 <= count <= filter.layers.size, count <= other.layers.size
   claim scales_end(filter.layers[..count]) == scales_end(other.layers[..count])
 
-  if count > 0 {
-    scales_line_up(filter, bytes, other, other_bytes, count - 1)
-    spec start = scales_end(filter.layers[..count - 1])
-    prove has_scale(bytes[..bytes.size - 4], start, filter.layers[count - 1])
-    prove has_scale(other_bytes[..other_bytes.size - 4], start, other.layers[count - 1])
-    prove bytes.load_le64(start + 8) == other_bytes.load_le64(start + 8)
-    prove filter.layers[count - 1].words.size == other.layers[count - 1].words.size
-  }
+  if count > 0 { scales_line_up(filter, bytes, other, other_bytes, count - 1) }
 }
