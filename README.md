@@ -41,6 +41,51 @@ which is far wider than the samples. demo/main.stet merges two calendars. Build 
 | `search(low, high, max_probes)` | The same, but returns the number of probes too. |
 | `merge(other)` | Adds another filter's keys. It fails with `DifferentScales` unless both divided their bits alike, as they do if they were made from the same arguments, with the widths in any order. Set `expected_keys` to the number of keys after merging. |
 | `scales()` | Lists each scale's block width, bits and number of hashes. |
+| `empty_like()` | Makes a filter with the same budget, expected keys and scales, and no keys. The two can always be merged. |
+| `save()`, `saved_size()` | Returns the filter's bytes, or just how many there would be: 36, plus 16 for each scale, plus the scales' bits divided by 8. |
+| `Filter.load(bytes)` | Returns the filter that was saved, with the scales that it had then, or fails with a `BadBytes`. |
+
+## Saving and loading
+The package touches no files, so store the bytes wherever you like.
+
+```stet
+import io
+import local/rangefilter { Filter }
+
+fn main() {
+  var filter = Filter(budget_bits: 32_000, widths: [1, 60, 60, 3600], expected_keys: 1000)
+  for n in 0..1000 { filter.add(n * 10_000) }
+  io.save("table.filter", filter.save())
+
+  // At the next start, the bytes alone are enough.
+  var loaded = Filter.load(io.read("table.filter")) catch rangefilter.BadBytes(reason) {
+    Console.print("{reason}, so rebuild it from the table's keys")
+    return
+  }
+
+  var recent = loaded.empty_like()
+  recent.add(22_000)
+  loaded.merge(recent)
+  Console.print("{loaded.query(20_001, 23_600)}")
+}
+```
+
+This prints a match at 22000. Loading fails with the first of these that applies.
+
+| `BadBytes` | When |
+|-|-|
+| `:not_a_filter` | The bytes don't begin with the format's whole marker. |
+| `:unknown_version(number)` | This release doesn't know the format's version. |
+| `:damaged` | Bytes are missing, added or changed, or they describe a filter that breaks the package's rules or limits. |
+
+A change to one byte, a cut and extra bytes at the end are always refused. Other accidental damage
+gets past the CRC-32 about once in four billion times. **Deliberate forgery isn't detected:** anyone
+who can write the bytes can clear a key's bits and make the checksum right again. Even so, a loaded
+filter keeps within its bit budget and your probe budget.
+
+The bytes are the same on every machine, and every later release will load them. FORMAT.md describes
+them and the hash, so that another language can answer queries. A billion bits took about 80 ms to
+save and 60 ms to load, and no memory to speak of beyond the filter and its bytes.
 
 ## Choosing a budget
 These are false hits on empty ranges, among a million random keys.
@@ -87,13 +132,23 @@ Short gaps bring more false hits, since more of their ranges end in a block of t
 holds a key. If yours are short, give enough bits that `scales()` ends with a block width of 1.
 
 ## What's proved
-- A range that holds an added key is never called empty, whatever is added or merged afterward, and
-  whatever the probe budget. The same goes for a filter that got the key by a merge (proved.stet).
+- A range that holds an added key is never called empty, whatever adding, merging, saving and
+  loading follows, and whatever the probe budget. The same goes for a filter that got the key by a
+  merge (proved.stet).
 - A new filter has no bits set, adding sets only the bits that the keys hash to, and a merge gives
   exactly the bits of the two filters.
 - A merge is refused exactly when the scales differ, and then changes nothing. Adding and merging
   never change a filter's scales, `budget_bits` or `expected_keys`, and filters that were made from
   the same arguments can always be merged.
+- `empty_like` gives the same budget, expected keys and scales with no bits set, and the two filters
+  can always be merged, whatever each has taken in since.
+- What was saved always loads, as an identical filter. It's laid out as FORMAT.md says, in exactly
+  `saved_size()` bytes, which is at most the scales' bits divided by 8, plus 64, plus 16 a scale.
+  `load` accepts just the bytes that lay out a valid filter, and probes use FORMAT.md's hash.
+- Saved bytes with one byte changed, cut short or with more at the end are refused. A refusal gives
+  the first reason that applies, and an unknown version's number.
+- What this list says of queries and of staying within the budget holds for a loaded filter too,
+  whatever bytes it came from.
 - `query` and `search` give the same answer, and make at most `max_probes` probes. They say
   `out_of_probes` only when they have made them all, and `matched` only for a key of the range that
   passes every scale. Either way, no earlier key of the range passes every scale.
@@ -103,12 +158,12 @@ holds a key. If yours are short, give enough bits that `scales()` ends with a bl
   `scales()` reports each scale as it's stored.
 - A filter is refused only for a budget out of range, no widths, or a width or `expected_keys`
   below 1. A query is refused only if its ends are swapped.
-- Planning and queries end, and no call panics, short of running out of memory. A negative
+- Planning, queries, saving and loading end, and no call panics, short of running out of memory. A negative
   `max_probes` isn't a Size, so it panics in your own code, before the call.
 
-The proofs count the scales' bits, and not the memory around them. They take the hash as it is, and
-would hold for one that sent every key to the same bit. Of the plan, they only say that it hands out
-the whole budget to scales of different widths.
+The proofs count the scales' bits, and not the memory around them. They say that the hash is
+FORMAT.md's, but not that it's a good one. Of the plan, they only say that it hands out the whole
+budget to scales of different widths.
 
 ## What's only tested
 - How seldom false hits occur: on scattered keys (tests/accuracy.tests), on runs, bursts and even
@@ -120,4 +175,10 @@ the whole budget to scales of different widths.
 - That with plenty of bits, every sample width is served, and none runs out of probes beside a key.
 - That the order of the sample widths makes no difference.
 - Exactly how many probes a query takes, which is compared with a plain version at each budget.
-- That the default is 1,024 probes, and which reason and message a refusal gives.
+- That the default is 1,024 probes, which reason a `BadPlan` gives, and each refusal's message.
+- That the same keys give the same bytes, however they were ordered, repeated or merged in.
+- That filters which were saved in version 1 still load with all their keys (tests/version_1.tests),
+  and that a reader in Python gets the same answers from them (test/other_reader.py).
+- That a billion bits save and load in under two seconds each (test/billion_bits.stet), and that a
+  scale which claims more bits than are there is refused without taking that memory. Peak memory
+  was only measured by hand. The one in four billion is the usual figure for a 32-bit CRC.
