@@ -32,8 +32,8 @@ So there are 36 bytes, plus 16 for each scale, plus the scales' bits divided by 
 ## Refusals
 A reader gives the first of these reasons that applies.
 1. **Not a saved filter:** the bytes don't begin with all 8 of the marker.
-2. **Unknown version:** all 4 bytes of the version are there, and it isn't one that the reader knows.
-   Every version keeps the marker and the version where they are.
+2. **Unknown version:** all 4 bytes of the version are there, and it isn't one that the reader
+   knows. Every version keeps the marker and the version where they are.
 3. **Damaged:** the checksum is wrong, a field is missing or has a value that isn't allowed, or the
    last scale doesn't end exactly 4 bytes before the end. Check that a scale's words are there
    before you allocate for them.

@@ -158,8 +158,8 @@ holds a key. If yours are short, give enough bits that `scales()` ends with a bl
   `scales()` reports each scale as it's stored.
 - A filter is refused only for a budget out of range, no widths, or a width or `expected_keys`
   below 1. A query is refused only if its ends are swapped.
-- Planning, queries, saving and loading end, and no call panics, short of running out of memory. A negative
-  `max_probes` isn't a Size, so it panics in your own code, before the call.
+- Planning, queries, saving and loading end, and no call panics, short of running out of memory.
+  A negative `max_probes` isn't a Size, so it panics in your own code, before the call.
 
 The proofs count the scales' bits, and not the memory around them. They say that the hash is
 FORMAT.md's, but not that it's a good one. Of the plan, they only say that it hands out the whole
