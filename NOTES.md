@@ -1,9 +1,11 @@
 # Notes
 
 ## Open questions about the spec
-- **Is a saved filter damaged if its scales leave a word or more of its budget unused?** This
-  release never saves one, but the rule is only that the bits stay within the budget, and loading
-  keeps the saved scales however the package would divide that budget now. So it's loaded.
+- **What are the lowest and highest key of a filter that an earlier release saved?** Its bytes don't
+  have them, its bits can't give them exactly, and a guess could hide a key. So unless it has no
+  keys, it says that they're unknown, and its queries aren't cut down. That lasts through adding and
+  saving, and passes to any filter that it's merged into. Rules 1 and 7 come first here, so rules
+  10, 12 and 13 don't cover such a filter until it's rebuilt from its keys.
 
 ## Rules that must always hold
 1. A range that holds a key I added is never called empty, through any sequence of adding, merging,
@@ -20,8 +22,12 @@
    accidental damage slips through at most about once in four billion times.
 9. Whatever the bytes, loading never panics and takes memory only in proportion to their length, and
    a filter that it returns keeps rules 3 and 4.
-10. Filters with the same budget, expected keys, scales and set of keys save to the same bytes.
+10. Filters with the same budget, expected keys, scales and set of keys save to the same bytes,
+    unless just one of them knows its lowest and highest key.
 11. An empty filter that's made like another can always be merged with it.
+12. A range beyond all my keys is called empty, and costs no probe.
+13. The lowest and highest key are exact, and the same however my keys were ordered, repeated or
+    merged in.
 
 ## Other rules
 - A budget "serves its keys well" if the forecast for the sample queries is at most 2% of false
@@ -34,8 +40,11 @@
   added between the others. That's only done if each adds at most 0.05% to the forecast.
 - Adding more than `expected_keys` is allowed, and only brings more false hits.
 - A merged filter keeps its own `budget_bits` and `expected_keys`.
-- A query with `max_probes: 0` always answers that it ran out of probes.
+- A query with `max_probes: 0` answers that it ran out of probes, at the first key of its range
+  that isn't below the lowest key, unless the range is beyond all the keys.
 - Hashes have no secret seed, so someone who picks the keys can cause false hits, but never a miss.
 - The budget covers the scales' bits alone, and not the few words that describe each scale.
 - Bytes that have the whole marker but end inside the version are damaged. Once the version is
   whole, an unknown one is reported as that, whatever follows it.
+- A saved filter whose scales leave some of its budget unused is loaded.
+- A saved filter is damaged if its lowest key is above its highest, or its scales rule either out.
