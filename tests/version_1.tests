@@ -1,8 +1,9 @@
 // The files in version_1/ were saved by the first release that could save. Users have such files,
 // so never make these again: if a test here fails, the change would lose their keys.
-import rangefilter { Filter, ScaleInfo }
+import rangefilter { Filter, ScaleInfo, Search }
 
 const filter_a: [u8] = embed "version_1/filter_a.bin"
+const no_keys: [u8] = embed "version_1/no_keys.bin"
 
 // It has every shift and every number of hashes, and the largest budget and expected keys.
 const limits: [u8] = embed "version_1/limits.bin"
@@ -22,6 +23,19 @@ fn expect_holds_exactly(bytes: [u8], keys: [Int]) {
 
 test "a planned filter from version 1 loads with all of its keys" {
   expect_holds_exactly(filter_a, List.filled_by(1000, n => n * 10_000))
+}
+
+test "a filter from version 1 gives the answers that it gave then" {
+  loaded = Filter.load(filter_a)
+  expect loaded.search(20_001, 23_600) == Search { answer: :empty, probes: 49 }
+  expect loaded.search(29_000, 31_000)
+    == Search { answer: :possibly_occupied(:matched(30_000)), probes: 29 }
+  expect loaded.query(10_000_000, 900_000_000) == :possibly_occupied(:out_of_probes(10_188_624))
+}
+
+test "an empty filter from version 1 loads as one" {
+  expect_holds_exactly(no_keys, [])
+  expect Filter.load(no_keys) == Filter.load(filter_a).empty_like()
 }
 
 test "a filter at the limits of version 1 loads with all of its keys" {
