@@ -1,6 +1,11 @@
-# The saved format, version 1
-These are the bytes that `Filter.save` gives. Every later release loads them, so nothing on this
-page may change. A new layout or a new hash needs a new version, beside this one.
+# The saved format
+These are the bytes that `Filter.save` gives. Every later release loads them, so nothing that this
+page says of a version may change. A new layout or a new hash needs a new version, beside these.
+
+A filter that knows its lowest and its highest key is saved in version 2, and any other in
+version 1.
+
+# Version 1
 
 ## Layout
 Numbers are unsigned and little-endian, and there's no padding. The bytes begin with a header.
@@ -78,3 +83,20 @@ included, start with `key = low` at the first scale, and repeat these steps.
    block there also ends at `last`. Then set `key = last + 1`.
 
 test/other_reader.py does this in Python, on the saved filters in tests/version_1/.
+
+# Version 2
+This is version 1 with the filter's lowest and highest key. Its version field is 2, and these 16
+bytes come between the last scale and the checksum, which covers them too. Both are **signed**, in
+two's complement, and little-endian.
+
+| Offset after the last scale | Bytes | Field | Allowed values |
+|-:|-:|-|-|
+| 0 | 8 | Lowest key | A key whose probe hits at every scale |
+| 8 | 8 | Highest key | The same, and not below the lowest key |
+
+So there are 52 bytes, plus 16 for each scale, plus the scales' bits divided by 8, and the bytes are
+damaged unless the last scale ends exactly 20 bytes before the end. The other fields, the refusals
+and the hash are as in version 1.
+
+Bytes in version 1 whose words are all 0 are a filter with no keys. If any bit is set, its lowest
+and highest key are unknown, and stay so when it takes more keys.

@@ -6,6 +6,7 @@ pub module
 must not panic
 
 import crc
+import ./bounds
 import ./forecast { Width, Workload }
 import ./plan
 import ./scale { Scale, Shape, word_bits }
@@ -19,6 +20,8 @@ pub const default_max_probes = forecast.default_max_probes
 // List can hold.
 pub const min_budget_bits = word_bits
 pub const max_budget_bits = scale.max_words * word_bits
+
+pub type Bounds = bounds.Bounds
 
 pub type Answer = empty | possibly_occupied(Reason)
 
@@ -71,6 +74,8 @@ pub type Filter {
   pub readonly budget_bits: Size,
   // How many keys the bits were divided for.
   pub readonly expected_keys: Int,
+  // The lowest and the highest key.
+  pub readonly bounds: Bounds,
 }
   claim @stored_bits() <= @budget_bits
   claim @budget_bits <= max_budget_bits and @expected_keys >= 1
@@ -133,7 +138,7 @@ fn Filter.of_shapes(shapes: [Shape], budget_bits: Size, expected_keys: Int) -> F
   claim result.stored_bits() == shapes.sum(shape => shape.word_count) * word_bits
   claim result.is_blank() and every key: Int { not result.admits(key) }
 
-  Filter { layers: shapes.map(shape => Scale(shape)), budget_bits, expected_keys }
+  Filter { layers: shapes.map(shape => Scale(shape)), budget_bits, expected_keys, bounds: :no_keys }
 }
 
 // Makes a filter with the same budget, expected keys and scales as this one, and no keys. The two
@@ -167,6 +172,7 @@ pub fn Filter.add(edit self, key: Int) {
   claim @admits(key) and @gained_only(old self, [key])
 
   for edit layer in @layers { layer.add(key) }
+  @bounds = @bounds.joined(:exact(key, key))
 }
 
 // The same as adding each key, but faster for many, since it fills one scale at a time.
@@ -175,6 +181,7 @@ pub fn Filter.add_all(edit self, keys: [Int]) {
   claim @gained_only(old self, keys)
 
   for edit layer in @layers { layer.add_all(keys) }
+  @bounds = @bounds.joined(Bounds.of(keys))
 }
 
 // Adds all of another filter's keys. The two must have the same scales, as they do if they were
@@ -191,6 +198,7 @@ pub fn Filter.merge(edit self, other: Filter) fails DifferentScales {
 
   if @shapes() != other.shapes() { fail DifferentScales {} }
   for at in 0..@layers.size { @layers[at].merge(other.layers[at]) }
+  @bounds = @bounds.joined(other.bounds)
 }
 
 fn Filter.shapes(self) -> List<Shape> { @layers.map(layer => layer.shape) }

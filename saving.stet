@@ -3,7 +3,11 @@
 part of rangefilter
 
 const marker = "RANGEFLT"
-const format_version = 1
+
+// Version 2 is version 1 with the lowest and the highest key after the scales. A filter that has no
+// keys, or doesn't know those two, is still saved in version 1.
+const version_without_bounds = 1
+const version_with_bounds = 2
 
 // The header has the marker, the version, the number of scales, the budget and the expected keys.
 const header_size = 32
@@ -11,6 +15,7 @@ const header_size = 32
 // A scale's words follow its shift, its number of hashes and its number of words.
 const shape_size = 16
 const word_size = 8
+const bounds_size = 16
 const checksum_size = 4
 
 // Why bytes couldn't be loaded. The first case that applies is given.
@@ -34,12 +39,13 @@ BadBytes is Shown {
 
 // Returns how many bytes `save` would give, without making them.
 pub fn Filter.saved_size(self) -> Size {
-  claim result == scales_end(@layers) + 4
+  claim result == @body_end() + 4
   claim result <= @stored_bits() / 8 + 64 + 16 * @layers.size
 
   proof scales_are_few(@layers)
   words = @layers.sum(layer => layer.words.size)
-  header_size + shape_size * @layers.size + word_size * words + checksum_size
+  size = header_size + shape_size * @layers.size + word_size * words + checksum_size
+  if @bounds is :exact(_, _) { size + bounds_size } else { size }
 }
 
 // Returns the filter as bytes, which are the same on every machine.
@@ -51,7 +57,7 @@ pub fn Filter.save(self) -> List<u8> {
   var bytes = List<u8>()
   bytes.reserve_exact(@saved_size())
   bytes.extend(marker)
-  bytes.put_le32(format_version)
+  bytes.put_le32(if @bounds is :exact(_, _) { version_with_bounds } else { version_without_bounds })
   bytes.put_le32(u32(@layers.size))
   bytes.put_le_i64(@budget_bits)
   bytes.put_le_i64(@expected_keys)
@@ -60,6 +66,11 @@ pub fn Filter.save(self) -> List<u8> {
     invariant @has_header(bytes) and has_scales(bytes, @layers[..done])
 
     put_scale(edit bytes, layer)
+  }
+
+  if @bounds is :exact(lowest, highest) {
+    bytes.put_le_i64(lowest)
+    bytes.put_le_i64(highest)
   }
 
   bytes.put_le32(crc.crc32(0, bytes))
@@ -86,7 +97,7 @@ pub fn Filter.load(bytes: [u8]) -> Filter fails BadBytes {
 
   claim (fails :not_a_filter) == not bytes.starts_with("RANGEFLT")
   claim (fails :unknown_version(_))
-    == (bytes.starts_with("RANGEFLT") and bytes.size >= 12 and bytes.load_le32(8) != 1)
+    == (bytes.starts_with("RANGEFLT") and bytes.size >= 12 and bytes.load_le32(8) is not 1 | 2)
   claim if fails :unknown_version(number) { number == bytes.load_le32(8) }
   claim terminates
 
@@ -94,9 +105,13 @@ pub fn Filter.load(bytes: [u8]) -> Filter fails BadBytes {
 
   // Another version may have another checksum, so this comes first.
   version = bytes.le32(8) else fail :damaged
-  if version != format_version { fail :unknown_version(version) }
+  if version != version_without_bounds and version != version_with_bounds {
+    fail :unknown_version(version)
+  }
 
-  if bytes.size < header_size + checksum_size { fail :damaged }
+  has_bounds = version == version_with_bounds
+  end_of_scales = bytes.size - checksum_size - if has_bounds { bounds_size } else { 0 }
+  if end_of_scales < header_size { fail :damaged }
   body = bytes[..bytes.size - checksum_size]
   if crc.crc32(0, body) != bytes.load_le32(body.size) { fail :damaged }
 
@@ -104,13 +119,29 @@ pub fn Filter.load(bytes: [u8]) -> Filter fails BadBytes {
   expected_keys = Int.wrap(body.load_le64(24))
   if not (min_budget_bits <= budget_bits <= max_budget_bits) or expected_keys < 1 { fail :damaged }
 
-  layers = read_scales(body, count: body.load_le32(12)) else fail :damaged
+  layers = read_scales(body[..end_of_scales], count: body.load_le32(12)) else fail :damaged
   proof scales_are_few(layers)
   if layers.is_empty() or layers.sum(layer => layer.words.size) * word_bits > budget_bits {
     fail :damaged
   }
 
-  Filter { layers, budget_bits, expected_keys }
+  bounds: Bounds = if has_bounds {
+    read_bounds(body, end_of_scales, layers) else fail :damaged
+  } else if layers.all(layer => layer.is_empty()) {
+    :no_keys
+  } else {
+    :unknown
+  }
+
+  Filter { layers, budget_bits, expected_keys, bounds }
+}
+
+// Returns none unless the two keys are in order, and pass every scale as added keys do.
+fn read_bounds(body: [u8], at: Size, layers: [Scale]) -> Bounds? {
+  (lowest, highest) = (try body.le_i64(at), try body.le_i64(at + 8))
+  if lowest > highest { return none }
+  if not layers.all(layer => layer.has(lowest) and layer.has(highest)) { return none }
+  :exact(lowest, highest)
 }
 
 // Returns none unless this many scales, each finer than the last, fill the body after its header.
@@ -171,23 +202,38 @@ fn read_scale(body: [u8], at: Size) -> Scale? {
   Scale.of_words(shape, words.load_le64s(word => word))
 }
 
-// Version 1, as FORMAT.md gives it. Its numbers are written out, and not shared with the code, so
+// The format, as FORMAT.md gives it. Its numbers are written out, and not shared with the code, so
 // that a change to the code can't change the format too.
 pub spec fn Filter.is_saved_as(self, bytes: [u8]) -> Bool {
-  end = scales_end(@layers)
+  end = @body_end()
   bytes.size == end + 4
     and @has_header(bytes[..end])
     and has_scales(bytes[..end], @layers)
+    and @has_bounds(bytes[..end])
     and bytes.load_le32(end) == crc.crc32_of(0, bytes[..end])
 }
 
 spec fn Filter.has_header(self, bytes: [u8]) -> Bool {
   bytes.size >= 32
     and bytes.starts_with("RANGEFLT")
-    and bytes.load_le32(8) == 1
+    and bytes.load_le32(8) == (if @bounds is :exact(_, _) { 2 } else { 1 })
     and bytes.load_le32(12) == @layers.size
     and bytes.load_le64(16) == @budget_bits
     and bytes.load_le64(24) == @expected_keys
+}
+
+spec fn Filter.has_bounds(self, bytes: [u8]) -> Bool {
+  start = scales_end(@layers)
+  if @bounds is :exact(lowest, highest) {
+    bytes.le_i64(start) == lowest and bytes.le_i64(start + 8) == highest
+  } else {
+    true
+  }
+}
+
+// The offset of the checksum.
+spec fn Filter.body_end(self) -> Int {
+  scales_end(@layers) + if @bounds is :exact(_, _) { 16 } else { 0 }
 }
 
 spec fn has_scales(bytes: [u8], layers: [Scale]) -> Bool {

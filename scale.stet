@@ -62,6 +62,12 @@ pub fn Scale.has(self, key: Int) -> Bool {
   true
 }
 
+pub fn Scale.is_empty(self) -> Bool {
+  claim result == @is_blank()
+
+  @words.all(word => word == 0)
+}
+
 pub fn Scale.add(edit self, key: Int) {
   claim @shape == old @shape
   claim @holds(key) and @gained_only(old self, [key])

@@ -1,6 +1,7 @@
 // Loads bytes that aren't as they were saved. The offsets are those of FORMAT.md.
 import crc
 import rangefilter { BadBytes, Filter }
+import ./old_release
 
 const version_at = 8
 const scale_count_at = 12
@@ -10,12 +11,14 @@ const shift_at = 32
 const hash_count_at = 36
 const word_count_at = 40
 const second_shift_at = 48 + 6784 / 8
+const lowest_at = 4096
+const highest_at = 4104
 
 // This is "filter A" of the ticket's cases. Its scales have shifts of 9, 4, 3 and 0.
-fn saved() -> List<u8> {
+fn saved(version: Int) -> List<u8> {
   var filter = Filter(32_000, [1, 60, 60, 3600], expected_keys: 1000)
   for n in 0..1000 { filter.add(n * 10_000) }
-  filter.save()
+  if version == 1 { old_release.save(filter) } else { filter.save() }
 }
 
 fn with_checksum(body: [u8]) -> List<u8> { concat([body, crc.crc32(0, body).le_bytes()]) }
@@ -33,19 +36,24 @@ test "bytes without the marker aren't a saved filter" {
 }
 
 test "an unknown version is refused with its number, whatever follows it" {
-  var bytes = saved()
+  var bytes = saved(each(1, 2))
   bytes[version_at] = 200
   expect Filter.load(bytes) fails :unknown_version(200)
   expect Filter.load(bytes[..12]) fails :unknown_version(200)
   expect Filter.load(bytes[..11]) fails :damaged
-  for version in [0, 2, 200, 0xffff_ffff] {
-    expect Filter.load(edited(saved(), version_at, 4, version)) fails :unknown_version(number)
+  for version in [0, 3, 200, 0xffff_ffff] {
+    expect Filter.load(edited(bytes, version_at, 4, version)) fails :unknown_version(number)
       and number == version
   }
 }
 
+test "one version's bytes can't pass for the other's, even with a checksum that's right" {
+  expect Filter.load(edited(saved(1), version_at, 4, 2)) fails :damaged
+  expect Filter.load(edited(saved(2), version_at, 4, 1)) fails :damaged
+}
+
 test "each flipped bit is refused, for the first reason that applies" {
-  var bytes = saved()
+  var bytes = saved(each(1, 2))
   for at in 0..bytes.size {
     for bit in 0..8 {
       bytes[at] ^= u8(1) << bit
@@ -63,7 +71,7 @@ test "each flipped bit is refused, for the first reason that applies" {
 }
 
 test "each shorter prefix is refused, even with a checksum that's right for it" {
-  bytes = saved()
+  bytes = saved(each(1, 2))
   for size in 0..8 { expect Filter.load(bytes[..size]) fails :not_a_filter }
   for size in 8..bytes.size { expect Filter.load(bytes[..size]) fails :damaged }
   for size in 12..bytes.size - 4 {
@@ -72,7 +80,7 @@ test "each shorter prefix is refused, even with a checksum that's right for it" 
 }
 
 test "extra bytes are refused, even with a checksum that's right for them" {
-  bytes = saved()
+  bytes = saved(each(1, 2))
   expect Filter.load(bytes + [0]) fails :damaged
   expect Filter.load(bytes + bytes) fails :damaged
   expect Filter.load(with_checksum(bytes)) fails :damaged
@@ -100,27 +108,36 @@ test "a filter that breaks the package's rules is damaged, though its checksum i
     (word_count_at, 8, (1 << 61) + 6784 / 64),
   )
 
-  expect Filter.load(edited(saved(), at, size, value)) fails :damaged
+  expect Filter.load(edited(saved(each(1, 2)), at, size, value)) fails :damaged
+}
+
+test "a lowest or highest key that's out of order, or that the scales rule out, is damaged" {
+  (low, high) = each((9_990_000, 0), (10_000, 0), (-1, 9_990_000), (0, 9_990_001))
+  bytes = edited(edited(saved(2), lowest_at, 8, low), highest_at, 8, high)
+  expect Filter.load(bytes) fails :damaged
 }
 
 test "a filter with no scales, or a scale with no words, is damaged even if its size fits" {
-  header = with_checksum(saved()[..32])
+  bytes = saved(each(1, 2))
+  bounds = bytes[lowest_at..bytes.size - 4]
+  header = with_checksum(bytes[..32] + bounds)
   expect Filter.load(edited(header, scale_count_at, 4, 0)) fails :damaged
 
-  one_shape = edited(with_checksum(saved()[..48]), scale_count_at, 4, 1)
+  one_shape = edited(with_checksum(bytes[..48] + bounds), scale_count_at, 4, 1)
   expect Filter.load(edited(one_shape, word_count_at, 8, 0)) fails :damaged
 }
 
 test "a scale that claims 2^53 bits is refused without taking that memory" {
-  roomy = edited(saved(), budget_at, 8, 1 << 54)
+  roomy = edited(saved(each(1, 2)), budget_at, 8, 1 << 54)
   expect Filter.load(edited(roomy, word_count_at, 8, (1 << 53) / 64)) fails :damaged
 }
 
 test "the saved scales are kept, though the package would divide that budget differently" {
   (at, size, value) = each((expected_keys_at, 8, 1), (budget_at, 8, 1 << 54))
-  bytes = edited(saved(), at, size, value)
+  original = saved(each(1, 2))
+  bytes = edited(original, at, size, value)
   loaded = Filter.load(bytes)
-  expect loaded.scales() == Filter.load(saved()).scales()
+  expect loaded.scales() == Filter.load(original).scales()
   expect loaded.empty_like().scales() == loaded.scales()
   expect loaded.save() == bytes
 }
@@ -131,7 +148,9 @@ test "whatever gets past the checksum keeps within both budgets" (
   max_probes: u8,
 ) {
   // It's so small that most of its bytes describe it, and few are its bits.
-  var body = Filter(256, [1, 60], expected_keys: 4).save()
+  var filter = Filter(256, [1, 60], expected_keys: 4)
+  if each(false, true) { filter.add_all([Int.min_value(), Int.max_value()]) }
+  var body = each(filter.save(), old_release.save(filter))
   body.truncate(body.size - 4)
   for (at, byte) in edits.first_items(2) { body[Int(at) % body.size] = byte }
   loaded = Filter.load(with_checksum(body)) catch _ { return }

@@ -25,7 +25,7 @@ fn one_word_filter() -> Filter {
 test "a filter of one word, field by field" {
   fields = [
     "52414e4745464c54",  // the marker
-    "01000000",          // version 1
+    "02000000",          // version 2
     "01000000",          // one scale
     "7f00000000000000",  // a budget of 127 bits
     "0300000000000000",  // 3 expected keys
@@ -33,22 +33,27 @@ test "a filter of one word, field by field" {
     "0f000000",          // 15 hashes
     "0100000000000000",  // one word
     "84b269eedde64cf4",  // that word
-    "f0cbc429",          // the checksum
+    "0000000000000080",  // the lowest key
+    "ffffffffffffff7f",  // the highest key
+    "711d805f",          // the checksum
   ]
   expect codec.hex(one_word_filter().save()) == fields.join("")
 }
 
 test "a filter says beforehand how many bytes it saves to" {
   filter = filter_a()
-  expect filter.saved_size() == 4100
-  expect filter.save().size == 4100
+  expect filter.saved_size() == 4116
+  expect filter.save().size == 4116
+  expect blank_a().saved_size() == 4100
 }
 
 test "the bytes number at most the bits over 8, plus 64, plus 16 a scale" (
   extra_bits: u16,
   width: u32,
+  keys: [Int],
 ) {
-  filter = Filter(64 + Int(extra_bits), [1, 1 + Int(width)], expected_keys: 20)
+  var filter = Filter(64 + Int(extra_bits), [1, 1 + Int(width)], expected_keys: 20)
+  filter.add_all(keys)
   expect filter.save().size == filter.saved_size()
   expect filter.saved_size() <= 64 + filter.scales().sum(info => info.bits / 8 + 16)
 }

@@ -1,6 +1,7 @@
 // The files in version_1/ were saved by the first release that could save. Users have such files,
 // so never make these again: if a test here fails, the change would lose their keys.
 import rangefilter { Filter, ScaleInfo, Search }
+import ./old_release
 
 const filter_a: [u8] = embed "version_1/filter_a.bin"
 const no_keys: [u8] = embed "version_1/no_keys.bin"
@@ -17,8 +18,9 @@ fn expect_holds_exactly(bytes: [u8], keys: [Int]) {
   // This starts from the saved scales, so that the planner is free to change.
   var rebuilt = loaded.empty_like()
   rebuilt.add_all(keys)
-  expect rebuilt == loaded
-  expect rebuilt.save() == bytes
+  expect old_release.reloaded(rebuilt) == loaded
+  expect old_release.save(rebuilt) == bytes
+  expect loaded.save() == bytes
 }
 
 test "a planned filter from version 1 loads with all of its keys" {
@@ -33,7 +35,24 @@ test "a filter from version 1 gives the answers that it gave then" {
   expect loaded.query(10_000_000, 900_000_000) == :possibly_occupied(:out_of_probes(10_188_624))
 }
 
+test "a filter from version 1 never guesses its lowest and highest key, and loses none" {
+  var loaded = Filter.load(filter_a)
+  var fresh = loaded.empty_like()
+  expect loaded.bounds == :unknown and fresh.bounds == :no_keys
+
+  fresh.add(22_000)
+  fresh.merge(loaded)
+  loaded.add(22_000)
+  expect fresh == loaded
+  again = Filter.load(loaded.save())
+  expect again.bounds == :unknown
+  for key in [0, 22_000, 9_990_000] {
+    expect again.query(key, key) == :possibly_occupied(:matched(key))
+  }
+}
+
 test "an empty filter from version 1 loads as one" {
+  expect Filter.load(no_keys).bounds == :no_keys
   expect_holds_exactly(no_keys, [])
   expect Filter.load(no_keys) == Filter.load(filter_a).empty_like()
 }
