@@ -23,3 +23,16 @@ pub fn Bounds.joined(self, other: Bounds) -> Bounds {
       :exact(min(lowest, other_lowest), max(highest, other_highest))
   }
 }
+
+// Returns the part of a range in which a key could lie, or none if there's no such part.
+pub fn Bounds.cut(self, low: Int, high: Int) -> (Int, Int)? {
+  match self {
+    :no_keys => none
+    :exact(lowest, highest) => if high < lowest or low > highest {
+      none
+    } else {
+      (max(low, lowest), min(high, highest))
+    }
+    :unknown => (low, high)
+  }
+}

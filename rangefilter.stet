@@ -204,7 +204,7 @@ pub fn Filter.merge(edit self, other: Filter) fails DifferentScales {
 fn Filter.shapes(self) -> List<Shape> { @layers.map(layer => layer.shape) }
 
 // Says whether any added key may lie from `low` to `high`, both included. A probe is one lookup of
-// one block at one scale.
+// one block at one scale. None is spent on keys below the lowest or above the highest.
 pub fn Filter.query(self, low: Int, high: Int, max_probes: Size = default_max_probes) -> Answer
     fails ReversedRange {
   claim fails == (low > high)
@@ -251,11 +251,13 @@ pub fn Filter.search(self, low: Int, high: Int, max_probes: Size = default_max_p
   // Ends that were swapped by mistake would otherwise hide the keys between them.
   if low > high { fail ReversedRange { low, high } }
 
-  // This walks the aligned blocks that overlap the range, depth first and from left to right.
-  var at = low, depth = 0
+  (start, end) = @bounds.cut(low, high) else return Search { answer: :empty, probes: 0 }
+
+  // This walks the aligned blocks that overlap that part, depth first and from left to right.
+  var at = start, depth = 0
   for spent in 0..max_probes {
-    invariant low <= at <= high and 0 <= depth < @layers.size
-    invariant spent <= (at - low) * @layers.size + depth
+    invariant start <= at <= end and 0 <= depth < @layers.size
+    invariant spent <= (at - start) * @layers.size + depth
 
     // `at` is the first key that isn't ruled out.
     invariant every key in low..at { not @admits(key) }
@@ -277,7 +279,7 @@ pub fn Filter.search(self, low: Int, high: Int, max_probes: Size = default_max_p
     } else {
       last = @layers[depth].shape.block_end(at)
       proof scale.block_is_uniform(@layers[depth], at)
-      if last >= high { return Search { answer: :empty, probes: spent + 1 } }
+      if last >= end { return Search { answer: :empty, probes: spent + 1 } }
 
       // A coarser block that ends here is finished too, and its neighbor needs a probe of its own.
       while depth > 0 and @layers[depth - 1].shape.block_end(at) == last {

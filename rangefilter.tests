@@ -1,3 +1,4 @@
+import ./tests/old_release
 import ./tests/streams { Placement }
 
 const lowest = Int.min_value()
@@ -9,11 +10,12 @@ fn filter_of(shapes: [Shape]) -> Filter {
   Filter.of_shapes(shapes, shapes.sum(shape => shape.word_count) * word_bits, expected_keys: 1)
 }
 
-// Its scales are so large that a few keys leave no false hits.
+// Its scales are so large that a few keys leave no false hits. It doesn't know its lowest and
+// highest key, so a query walks the whole of its range.
 fn roomy_filter(shifts: [scale.Shift], keys: [Int]) -> Filter {
   var filter = filter_of(shifts.map(shift => Shape { shift, word_count: 256, hash_count: 4 }))
   for key in keys { filter.add(key) }
-  filter
+  old_release.reloaded(filter)
 }
 
 test "a range is empty unless it holds a key, and both ends count" {
@@ -51,7 +53,7 @@ test "a query that runs out of probes says so, and how far it got" {
 
 test "a query gets exactly the probes that it's allowed" {
   // Each probe rules out one block of 16 keys, so the answer shows how many were made.
-  filter = roomy_filter([4], [])
+  filter = roomy_filter([4], [-1])
   for allowed in List.filled_by(300, n => n + 1) + [1023, 1024, 1025, 9000] {
     end = 16 * allowed
     expect filter.query(0, end - 1, allowed) == :empty
@@ -60,7 +62,11 @@ test "a query gets exactly the probes that it's allowed" {
 }
 
 test "the lowest and highest integers are keys like any other" {
-  expect roomy_filter([62, 0], []).search(lowest, highest) == Search { answer: :empty, probes: 4 }
+  // Only its finer scale has bits set, so each of the four widest blocks misses.
+  keyed = roomy_filter([62, 0], [0])
+  hollow = Filter { ..keyed, layers: [Scale(keyed.layers[0].shape), keyed.layers[1]] }
+  expect hollow.search(lowest, highest) == Search { answer: :empty, probes: 4 }
+
   filter = roomy_filter([62, 54, 46, 38, 30, 22, 14, 7, 0], [lowest, highest])
   expect filter.query(lowest, highest) == :possibly_occupied(:matched(lowest))
   expect filter.query(lowest + 1, highest - 1, max_probes: 5000) == :empty
@@ -85,6 +91,12 @@ fn cramped_filter(shifts: u8, keys: [Int]) -> Filter {
   filter
 }
 
+// The part of a range from the lowest key to the highest. It ends before it starts if there's none.
+fn plain_cut(keys: [Int], low: Int, high: Int) -> (Int, Int) {
+  sorted = keys.sorted()
+  if sorted.is_empty() { (1, 0) } else { (max(low, sorted[0]), min(high, sorted[keys.size - 1])) }
+}
+
 // The plain version of a query, which tries each key of the range at every scale.
 fn plain_query(filter: Filter, low: Int, high: Int) -> Answer {
   for key in low..=high {
@@ -100,8 +112,12 @@ test "a query agrees with trying each key" (shifts: u8, offsets: [i8], a: i8, b:
   (low, high) = (center + Int(min(a, b)), center + Int(max(a, b)))
   filter = cramped_filter(shifts, keys)
   answer = filter.query(low, high)
-  expect answer == plain_query(filter, low, high)
-  if keys.any(key => low <= key <= high) { expect answer != :empty }
+  (start, end) = plain_cut(keys, low, high)
+  expect answer == plain_query(filter, start, end)
+
+  uncut_answer = old_release.reloaded(filter).query(low, high)
+  expect uncut_answer == plain_query(filter, low, high)
+  if keys.any(key => low <= key <= high) { expect answer != :empty and uncut_answer != :empty }
 }
 
 // The plain version of a search, which pays a probe for each block as it first steps into it.
@@ -128,21 +144,27 @@ fn plain_search(filter: Filter, low: Int, high: Int, max_probes: Size) -> Search
 
 test "at each probe budget, a search agrees with the plain one" (
   shifts: u8,
-  keys: [i8],
+  offsets: [i8],
   a: i8,
   b: i8,
 ) {
-  filter = cramped_filter(shifts, keys.map(key => Int(key)))
+  keys = offsets.map(offset => Int(offset))
   (low, high) = (Int(min(a, b)), Int(max(a, b)))
+  var filter = cramped_filter(shifts, keys), part = plain_cut(keys, low, high)
+  if each(false, true) and not keys.is_empty() {
+    (filter, part) = (old_release.reloaded(filter), (low, high))
+  }
+
   for allowed in 0..=filter.search(low, high).probes + 1 {
-    expected = plain_search(filter, low, high, allowed)
+    expected = plain_search(filter, part.0, part.1, allowed)
     expect filter.search(low, high, allowed) == expected
     expect filter.query(low, high, allowed) == expected.answer
   }
 }
 
-test "a query can be carried on from where it ran out" (shifts: u8, keys: [i8], a: i8, b: i8) {
-  filter = cramped_filter(shifts, keys.map(key => Int(key)))
+test "a query can be carried on from where it ran out" (shifts: u8, offsets: [i8], a: i8, b: i8) {
+  keys = offsets.map(offset => Int(offset))
+  filter = cramped_filter(shifts, keys)
   (low, high) = (Int(min(a, b)), Int(max(a, b)))
 
   // With a probe for each scale, a query always gets past its first key.
@@ -151,7 +173,8 @@ test "a query can be carried on from where it ran out" (shifts: u8, keys: [i8], 
     answer = filter.query(next, high, filter.layers.size)
   }
 
-  expect answer == plain_query(filter, low, high)
+  (start, end) = plain_cut(keys, low, high)
+  expect answer == plain_query(filter, start, end)
 }
 
 test "adding keys together is the same as adding each" (shifts: u8, first: [Int], later: [i8]) {

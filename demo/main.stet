@@ -41,6 +41,10 @@ fn main() {
     Console.print("The hour from {clock(start)}: {describe(busy.query(start, start + hour - 1))}")
   }
 
+  afternoon = busy.query(day + 12 * hour, 2 * day - 1, max_probes: 0)
+  Console.print("The rest of day 1, with no probes: {describe(afternoon)}")
+  between = busy.query(day + 10 * hour, day + 11 * hour, max_probes: 2)
+  Console.print("Between the meetings, with two probes: {describe(between)}")
   Console.print("All of day 2: {describe(busy.query(2 * day, 3 * day - 1))}")
   Console.print("The ten years after: {describe(busy.query(3 * day, 3653 * day, max_probes: 8))}")
 }

@@ -14,8 +14,10 @@ test "the demo finds both people's meetings, and the free hours between them" {
     The hour from day 1 10:00: free
     The hour from day 1 11:00: may be busy from day 1 11:15
     The hour from day 1 12:00: free
+    The rest of day 1, with no probes: free
+    Between the meetings, with two probes: may be busy (out of probes at day 1 10:00)
     All of day 2: free
-    The ten years after: may be busy (out of probes at day 5 16:32)
+    The ten years after: free
 
     """
 }

@@ -1,6 +1,7 @@
 // Measures false hits as a user would see them. The seeds are fixed, so the counts never vary.
 import random
 import rangefilter { Filter }
+import ./old_release
 
 const key_count = 2000
 const spacing = 1 << 40
@@ -81,6 +82,9 @@ test "with enough bits, a width that's rare among the samples is served too" {
 test "a filter for one key serves far-apart widths too" {
   var filter = Filter(2048, [1 << 52] + List.filled(128, 1 << 28), expected_keys: 1)
   filter.add(12_345)
+
+  // If it knew its highest key, these wouldn't reach the scales.
+  filter = old_release.reloaded(filter)
   for width in [1 << 28, 1 << 52] { expect filter.query(12_346, 12_345 + width) == :empty }
 }
 
@@ -105,6 +109,8 @@ test "with plenty of bits, every sample width is served, and none runs out of pr
   keys = List.filled_by(count, n => ((n - 32) << 57) + rng.below(1 << 55))
   filter.add_all(keys)
 
+  // Without its lowest and highest key, the ranges beyond those reach the scales too.
+  if each(false, true) { filter = old_release.reloaded(filter) }
   for sample in samples {
     width = sample.width()
     for key in keys {

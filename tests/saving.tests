@@ -82,7 +82,7 @@ test "a loaded filter has the same figures, scales, answers and bytes" {
   expect loaded.search(20_001, 23_600) == Search { answer: :empty, probes: 49 }
   expect loaded.search(29_000, 31_000)
     == Search { answer: :possibly_occupied(:matched(30_000)), probes: 29 }
-  expect loaded.query(10_000_000, 900_000_000) == :possibly_occupied(:out_of_probes(10_188_624))
+  expect loaded.search(10_000_000, 900_000_000) == Search { answer: :empty, probes: 0 }
   expect loaded.save() == bytes
 }
 

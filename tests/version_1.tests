@@ -53,6 +53,7 @@ test "a filter from version 1 never guesses its lowest and highest key, and lose
 
 test "an empty filter from version 1 loads as one" {
   expect Filter.load(no_keys).bounds == :no_keys
+  expect Filter.load(no_keys).search(0, 900_000_000) == Search { answer: :empty, probes: 0 }
   expect_holds_exactly(no_keys, [])
   expect Filter.load(no_keys) == Filter.load(filter_a).empty_like()
 }
