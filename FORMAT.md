@@ -100,3 +100,12 @@ and the hash are as in version 1.
 
 Bytes in version 1 whose words are all 0 are a filter with no keys. If any bit is set, its lowest
 and highest key are unknown, and stay so when it takes more keys.
+
+## Answering a query, in either version
+1. If the filter has no keys, the answer is "empty", after no probes.
+2. In version 2, the same goes if `high` is below the lowest key, or `low` is above the highest.
+   Otherwise raise `low` to the lowest key if it's below it, and lower `high` to the highest key if
+   it's above it.
+3. Follow version 1's steps.
+
+test/other_reader.py does this too, on the saved filters in tests/version_2/.

@@ -12,6 +12,7 @@ fn main() {
   start = Clock.monotonic()
   loaded = Filter.load(bytes)
   check_time("loading", start)
+  if loaded.bounds != :exact(0, 999_999 * 1_000_003) { panic("the wrong lowest or highest key") }
   for key in keys {
     if loaded.query(key, key) != :possibly_occupied(:matched(key)) { panic("a key was missed") }
   }

@@ -9,16 +9,21 @@ import zlib
 MASK = 2**64 - 1
 
 
-def read_scales(data):
+def read_filter(data):
+    """Returns the scales, and the lowest and highest key if the bytes have them."""
     marker, version, count = struct.unpack_from("<8sII", data)
-    assert (marker, version) == (b"RANGEFLT", 1)
+    assert marker == b"RANGEFLT" and version in (1, 2)
     scales, at = [], 32
     for _ in range(count):
         shift, hash_count, word_count = struct.unpack_from("<IIQ", data, at)
         scales.append((shift, hash_count, struct.unpack_from(f"<{word_count}Q", data, at + 16)))
         at += 16 + 8 * word_count
+    bounds = None
+    if version == 2:
+        bounds = struct.unpack_from("<qq", data, at)
+        at += 16
     assert data[at:] == struct.pack("<I", zlib.crc32(data[:at]))
-    return scales
+    return scales, bounds
 
 
 def spot(key, shift, round, word_count):
@@ -35,7 +40,19 @@ def hits(scale, key):
     return all(words[word] >> bit & 1 for _, word, bit in spots)
 
 
-def search(scales, low, high, max_probes=1024):
+def search(saved, low, high, max_probes=1024):
+    scales, bounds = saved
+    if not any(any(words) for _, _, words in scales):
+        return "empty", None, 0
+    if bounds:
+        lowest, highest = bounds
+        if high < lowest or low > highest:
+            return "empty", None, 0
+        low, high = max(low, lowest), min(high, highest)
+    return walk(scales, low, high, max_probes)
+
+
+def walk(scales, low, high, max_probes):
     def block_end(depth, key):
         return key | (2 ** scales[depth][0] - 1)
 
@@ -55,17 +72,26 @@ def search(scales, low, high, max_probes=1024):
     return "out of probes", key, max_probes
 
 
-def read_sample(name):
-    with open(f"tests/version_1/{name}.bin", "rb") as file:
-        return read_scales(file.read())
+def read_sample(version, name):
+    with open(f"tests/version_{version}/{name}.bin", "rb") as file:
+        return read_filter(file.read())
 
 
 if __name__ == "__main__":
-    filter_a = read_sample("filter_a")
-    assert search(filter_a, 20_001, 23_600) == ("empty", None, 49)
-    assert search(filter_a, 29_000, 31_000) == ("matched", 30_000, 29)
-    assert search(filter_a, 10_000_000, 900_000_000) == ("out of probes", 10_188_624, 1024)
+    for version in (1, 2):
+        filter_a = read_sample(version, "filter_a")
+        assert search(filter_a, 20_001, 23_600) == ("empty", None, 49)
+        assert search(filter_a, 29_000, 31_000) == ("matched", 30_000, 29)
 
-    limits = read_sample("limits")
-    for key in [-(2**63), -1_234_567_890_123_456_789, -1, 0, 1_800_000_000_000, 2**63 - 1]:
-        assert search(limits, key, key) == ("matched", key, 63)
+        limits = read_sample(version, "limits")
+        for key in [-(2**63), -1_234_567_890_123_456_789, -1, 0, 1_800_000_000_000, 2**63 - 1]:
+            assert search(limits, key, key) == ("matched", key, 63)
+
+    filter_a = read_sample(1, "filter_a")
+    assert search(filter_a, 10_000_000, 900_000_000) == ("out of probes", 10_188_624, 1024)
+    assert search(read_sample(1, "no_keys"), -(2**63), 2**63 - 1) == ("empty", None, 0)
+
+    filter_a = read_sample(2, "filter_a")
+    assert search(filter_a, 10_000_000, 900_000_000) == ("empty", None, 0)
+    assert search(filter_a, -900_000_000, 5) == ("matched", 0, 4)
+    assert search(filter_a, 9_985_000, 900_000_000) == ("matched", 9_990_000, 95)
