@@ -8,6 +8,8 @@ pub type Bounds =
   | unknown
 
 pub fn Bounds.of(keys: [Int]) -> Bounds {
+  claim result.are_of(keys)
+
   lowest = keys.min() else return :no_keys
   highest = keys.max() else return :no_keys
   :exact(lowest, highest)
@@ -28,11 +30,28 @@ pub fn Bounds.joined(self, other: Bounds) -> Bounds {
 pub fn Bounds.cut(self, low: Int, high: Int) -> (Int, Int)? {
   match self {
     :no_keys => none
-    :exact(lowest, highest) => if high < lowest or low > highest {
-      none
-    } else {
-      (max(low, lowest), min(high, highest))
-    }
+    :exact(lowest, highest) if high < lowest or low > highest => none
+    :exact(lowest, highest) => (max(low, lowest), min(high, highest))
     :unknown => (low, high)
+  }
+}
+
+// Whether this key may have been added.
+pub spec fn Bounds.allow(self, key: Int) -> Bool {
+  match self {
+    :no_keys => false
+    :exact(lowest, highest) => lowest <= key <= highest
+    :unknown => true
+  }
+}
+
+// Whether these are exactly the bounds of these keys.
+pub spec fn Bounds.are_of(self, keys: [Int]) -> Bool {
+  match self {
+    :no_keys => keys.size == 0
+    :exact(lowest, highest) => keys.has(lowest)
+      and keys.has(highest)
+      and every key in keys { lowest <= key <= highest }
+    :unknown => false
   }
 }

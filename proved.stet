@@ -1,5 +1,5 @@
 // The package's promises that span several calls. This file is only here for its proofs.
-import ./rangefilter { Filter }
+import ./rangefilter { Bounds, Filter, Search }
 import ./scale { Scale }
 
 pub type Change = add(Int) | add_all(List<Int>) | merge(Filter) | save_and_load
@@ -31,6 +31,22 @@ pub fn finds_merged_key(
   target.merge(source) catch _ { return true }
   apply(edit target, after_merge)
   target.query(query.low, query.high, query.max_probes) is not :empty
+}
+
+// A range that's beyond all of a filter's keys is empty after no probes, whatever was allowed.
+pub fn beyond_keys_is_free(filter: Filter, keys: [Int], query: Query) -> Search {
+  proved require filter.bounds.are_of(keys) and query.low <= query.high
+  proved require (every key in keys { key < query.low }) or every key in keys { key > query.high }
+  claim succeeds and result == Search { answer: :empty, probes: 0 }
+
+  filter.search(query.low, query.high, query.max_probes)
+}
+
+// Each call keeps the bounds exact for the keys so far, and only the set of keys decides them.
+pub proof fn bounds_ignore_order(left: Bounds, left_keys: [Int], right: Bounds, right_keys: [Int]) {
+  require left.are_of(left_keys), right.are_of(right_keys)
+  require every key: Int { left_keys.has(key) == right_keys.has(key) }
+  claim left == right
 }
 
 // Filters that were made from the same arguments can be merged, whatever each has taken in since.

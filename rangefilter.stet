@@ -88,6 +88,11 @@ pub type Filter {
       if (old self).admits(key) { @admits(key) }
     }
   }
+  claim match @bounds {
+    :no_keys => @is_blank()
+    :exact(lowest, highest) => lowest <= highest and @passes(lowest) and @passes(highest)
+    :unknown => not @is_blank()
+  }
   claim @layers.size >= 1
   claim every finer in 0..@layers.size {
     every coarser in 0..finer { @layers[coarser].shape.shift > @layers[finer].shape.shift }
@@ -110,7 +115,7 @@ pub fn Filter.new(budget_bits: Int, widths: [Int], expected_keys: Int? = none) -
   claim if succeeds and expected_keys is some(count) { result.expected_keys == count }
   claim if succeeds { budget_bits - 64 < result.stored_bits() <= budget_bits }
   claim if succeeds {
-    result.is_blank() and every key: Int { not result.admits(key) }
+    result.is_blank() and result.bounds == :no_keys and every key: Int { not result.passes(key) }
   }
 
   if not (min_budget_bits <= budget_bits <= max_budget_bits) {
@@ -136,7 +141,9 @@ fn Filter.of_shapes(shapes: [Shape], budget_bits: Size, expected_keys: Int) -> F
   proved require budget_bits <= max_budget_bits and expected_keys >= 1
   claim result.budget_bits == budget_bits and result.expected_keys == expected_keys
   claim result.stored_bits() == shapes.sum(shape => shape.word_count) * word_bits
-  claim result.is_blank() and every key: Int { not result.admits(key) }
+  claim result.is_blank()
+    and result.bounds == :no_keys
+    and every key: Int { not result.passes(key) }
 
   Filter { layers: shapes.map(shape => Scale(shape)), budget_bits, expected_keys, bounds: :no_keys }
 }
@@ -146,7 +153,9 @@ fn Filter.of_shapes(shapes: [Shape], budget_bits: Size, expected_keys: Int) -> F
 pub fn Filter.empty_like(self) -> Filter {
   claim result.budget_bits == @budget_bits and result.expected_keys == @expected_keys
   claim result.has_scales_of(self)
-  claim result.is_blank() and every key: Int { not result.admits(key) }
+  claim result.is_blank()
+    and result.bounds == :no_keys
+    and every key: Int { not result.passes(key) }
 
   Filter.of_shapes(@shapes(), @budget_bits, @expected_keys)
 }
@@ -170,6 +179,7 @@ pub fn Filter.scales(self) -> List<ScaleInfo> {
 
 pub fn Filter.add(edit self, key: Int) {
   claim @admits(key) and @gained_only(old self, [key])
+  claim @bounds_follow(old self, [key])
 
   for edit layer in @layers { layer.add(key) }
   @bounds = @bounds.joined(:exact(key, key))
@@ -179,6 +189,7 @@ pub fn Filter.add(edit self, key: Int) {
 pub fn Filter.add_all(edit self, keys: [Int]) {
   claim every key in keys { @admits(key) }
   claim @gained_only(old self, keys)
+  claim @bounds_follow(old self, keys)
 
   for edit layer in @layers { layer.add_all(keys) }
   @bounds = @bounds.joined(Bounds.of(keys))
@@ -195,6 +206,14 @@ pub fn Filter.merge(edit self, other: Filter) fails DifferentScales {
       if (old self).admits(key) or other.admits(key) { @admits(key) }
     }
   }
+
+  claim if succeeds {
+    every keys: List<Int> {
+      if other.bounds.are_of(keys) { @bounds_follow(old self, keys) }
+    }
+  }
+
+  claim if succeeds and other.bounds is :unknown { @bounds is :unknown }
 
   if @shapes() != other.shapes() { fail DifferentScales {} }
   for at in 0..@layers.size { @layers[at].merge(other.layers[at]) }
@@ -234,6 +253,16 @@ pub fn Filter.search(self, low: Int, high: Int, max_probes: Size = default_max_p
   claim terminates
   claim Scale.has.calls.size <= max_probes
   claim if succeeds { Scale.has.calls.size == result.probes }
+
+  // Only the part of the range from the lowest key to the highest costs any probes.
+  claim before Scale.has(_, key) { low <= key <= high and @bounds.allow(key) }
+  claim if succeeds and result.answer is :possibly_occupied(:out_of_probes(key)) {
+    @bounds.allow(key)
+  }
+
+  claim if succeeds and (every key: Int { not (low <= key <= high and @bounds.allow(key)) }) {
+    result.answer == :empty and result.probes == 0
+  }
 
   // It can't stall: a probe for each scale gets it past a key, so a query that runs out can resume.
   claim if succeeds and result.answer is :possibly_occupied(:out_of_probes(key)) {
@@ -310,9 +339,19 @@ pub spec fn Filter.has_scales_of(self, other: Filter) -> Bool {
     and every at, layer in @layers { layer.shape == other.layers[at].shape }
 }
 
-// Whether a key passes every scale, as each added key does.
-pub spec fn Filter.admits(self, key: Int) -> Bool {
+// Whether a key is within the bounds and passes every scale, as each added key does.
+pub spec fn Filter.admits(self, key: Int) -> Bool { @bounds.allow(key) and @passes(key) }
+
+pub spec fn Filter.passes(self, key: Int) -> Bool {
   every layer in @layers { layer.holds(key) }
+}
+
+// Whether bounds that were exact before these keys came are exact now, and unknown ones still are.
+pub spec fn Filter.bounds_follow(self, before: Filter, keys: [Int]) -> Bool {
+  if before.bounds is :unknown { return @bounds is :unknown }
+  every earlier: List<Int> {
+    if before.bounds.are_of(earlier) { @bounds.are_of(earlier + keys) }
+  }
 }
 
 // These three rule out stray bits. A filter with all its bits set would never miss a key either.

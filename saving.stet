@@ -119,10 +119,23 @@ pub fn Filter.load(bytes: [u8]) -> Filter fails BadBytes {
   expected_keys = Int.wrap(body.load_le64(24))
   if not (min_budget_bits <= budget_bits <= max_budget_bits) or expected_keys < 1 { fail :damaged }
 
-  layers = read_scales(body[..end_of_scales], count: body.load_le32(12)) else fail :damaged
+  prove every filter: Filter {
+    if filter.is_saved_as(bytes) {
+      scales_end(filter.layers) == end_of_scales
+        and has_scales(bytes[..end_of_scales], filter.layers)
+    }
+  }
+
+  layers = read_scales(bytes[..end_of_scales], count: body.load_le32(12)) else fail :damaged
   proof scales_are_few(layers)
   if layers.is_empty() or layers.sum(layer => layer.words.size) * word_bits > budget_bits {
     fail :damaged
+  }
+
+  prove every filter: Filter {
+    if filter.is_saved_as(bytes) {
+      identical(layers, filter.layers) and has_bounds == (filter.bounds is :exact(_, _))
+    }
   }
 
   bounds: Bounds = if has_bounds {
@@ -138,6 +151,13 @@ pub fn Filter.load(bytes: [u8]) -> Filter fails BadBytes {
 
 // Returns none unless the two keys are in order, and pass every scale as added keys do.
 fn read_bounds(body: [u8], at: Size, layers: [Scale]) -> Bounds? {
+  proved require at + 16 <= body.size
+  spec first = Int.wrap(body.load_le64(at))
+  spec second = Int.wrap(body.load_le64(at + 8))
+  claim (result is not none)
+    == (first <= second and every layer in layers { layer.holds(first) and layer.holds(second) })
+  claim if result is some(found) { found == :exact(first, second) }
+
   (lowest, highest) = (try body.le_i64(at), try body.le_i64(at + 8))
   if lowest > highest { return none }
   if not layers.all(layer => layer.has(lowest) and layer.has(highest)) { return none }
@@ -208,7 +228,7 @@ pub spec fn Filter.is_saved_as(self, bytes: [u8]) -> Bool {
   end = @body_end()
   bytes.size == end + 4
     and @has_header(bytes[..end])
-    and has_scales(bytes[..end], @layers)
+    and has_scales(bytes[..scales_end(@layers)], @layers)
     and @has_bounds(bytes[..end])
     and bytes.load_le32(end) == crc.crc32_of(0, bytes[..end])
 }
@@ -225,7 +245,9 @@ spec fn Filter.has_header(self, bytes: [u8]) -> Bool {
 spec fn Filter.has_bounds(self, bytes: [u8]) -> Bool {
   start = scales_end(@layers)
   if @bounds is :exact(lowest, highest) {
-    bytes.le_i64(start) == lowest and bytes.le_i64(start + 8) == highest
+    start + 16 == bytes.size
+      and Int.wrap(bytes.load_le64(start)) == lowest
+      and Int.wrap(bytes.load_le64(start + 8)) == highest
   } else {
     true
   }

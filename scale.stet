@@ -83,6 +83,7 @@ pub fn Scale.add_all(edit self, keys: [Int]) {
   claim @shape == old @shape
   claim every key in keys { @holds(key) }
   claim @gained_only(old self, keys)
+  claim @is_blank() == ((old self).is_blank() and keys.is_empty())
   claim every other: Int {
     if (old self).holds(other) { @holds(other) }
   }
