@@ -8,6 +8,9 @@ It keeps each key's leading bits at several lengths, with a Bloom filter for eac
 and divides your memory budget among them to suit the queries that you expect. A query walks the
 aligned blocks that overlap its range, and checks each hit at the finer scales.
 
+It also remembers its lowest and its highest key. A range that lies wholly below or above them is
+empty after no probes, and any other is first cut down to its part from the one to the other.
+
 ## Using it
 Add the package with `stet add PATH_TO_THIS_FOLDER local/rangefilter`, and then:
 
@@ -26,11 +29,14 @@ fn main() {
       :possibly_occupied(:out_of_probes(key)) => "gave up, so look, starting at {key}"
     })
   }
+
+  if filter.bounds is :exact(lowest, highest) { Console.print("keys from {lowest} to {highest}") }
 }
 ```
 
-This prints "nothing there", then "look, starting at 30000", and then gives up on the last range,
-which is far wider than the samples. demo/main.stet merges two calendars. Build it with
+This prints "nothing there", "look, starting at 30000", "nothing there" and "keys from 0 to
+9990000". The last range is far wider than the samples, but it lies above the highest key, so it
+takes no probes. demo/main.stet merges two calendars. Build it with
 `stet build demo/main.stet -o tmp/demo`, and run `tmp/demo`.
 
 | Call | What it does |
@@ -40,10 +46,11 @@ which is far wider than the samples. demo/main.stet merges two calendars. Build 
 | `query(low, high, max_probes)` | Asks about the keys from `low` to `high`, **both included**. A probe is one lookup at one scale, and `max_probes` is a Size that defaults to 1,024. It fails with `ReversedRange` if `low > high`. |
 | `search(low, high, max_probes)` | The same, but returns the number of probes too. |
 | `merge(other)` | Adds another filter's keys. It fails with `DifferentScales` unless both divided their bits alike, as they do if they were made from the same arguments, with the widths in any order. Set `expected_keys` to the number of keys after merging. |
+| `bounds` | A field that's `:exact(lowest, highest)` or `:no_keys`. It's `:unknown` only if some keys came from [an earlier release's bytes](#filters-that-an-earlier-release-saved). |
 | `scales()` | Lists each scale's block width, bits and number of hashes. |
 | `empty_like()` | Makes a filter with the same budget, expected keys and scales, and no keys. The two can always be merged. |
-| `save()`, `saved_size()` | Returns the filter's bytes, or just how many there would be: 36, plus 16 for each scale, plus the scales' bits divided by 8. |
-| `Filter.load(bytes)` | Returns the filter that was saved, with the scales that it had then, or fails with a `BadBytes`. |
+| `save()`, `saved_size()` | Returns the filter's bytes, or just how many there would be: 36, plus 16 for each scale, plus the scales' bits divided by 8, plus 16 if `bounds` is `:exact`. |
+| `Filter.load(bytes)` | Returns the filter that was saved, with the scales and `bounds` that it had then, or fails with a `BadBytes`. |
 
 ## Saving and loading
 The package touches no files, so store the bytes wherever you like.
@@ -86,6 +93,14 @@ filter keeps within its bit budget and your probe budget.
 The bytes are the same on every machine, and every later release will load them. FORMAT.md describes
 them and the hash, so that another language can answer queries. A billion bits took about 80 ms to
 save and 60 ms to load, and no memory to speak of beyond the filter and its bytes.
+
+### Filters that an earlier release saved
+Their bytes, in version 1 of the format, don't have the lowest and highest key. They load with all
+their keys, but `bounds` is `:unknown`, unless they have no keys. Queries then walk their whole
+range, just as they used to. That lasts through adding and saving, and **a filter that you merge one
+into becomes `:unknown` too.** To get the two keys, add all the keys to `loaded.empty_like()`.
+
+A filter that knows them is saved in version 2, which earlier releases refuse as an unknown version.
 
 ## Choosing a budget
 These are false hits on empty ranges, among a million random keys.
@@ -135,6 +150,12 @@ holds a key. If yours are short, give enough bits that `scales()` ends with a bl
 - A range that holds an added key is never called empty, whatever adding, merging, saving and
   loading follows, and whatever the probe budget. The same goes for a filter that got the key by a
   merge (proved.stet).
+- A new filter, or an empty one like another, says that it has no keys. Adding and merging keep the
+  lowest and highest key exact, so they're the same however the keys were ordered, repeated or
+  merged in. They only become unknown by loading version 1 with a bit set, or merging that in.
+- A range that's beyond all the keys, or any range of a filter with no keys, is empty after no
+  probes, and no probe is ever made below the lowest key or above the highest. That's unless those
+  two are unknown.
 - A new filter has no bits set, adding sets only the bits that the keys hash to, and a merge gives
   exactly the bits of the two filters.
 - A merge is refused exactly when the scales differ, and then changes nothing. Adding and merging
@@ -151,7 +172,8 @@ holds a key. If yours are short, give enough bits that `scales()` ends with a bl
   whatever bytes it came from.
 - `query` and `search` give the same answer, and make at most `max_probes` probes. They say
   `out_of_probes` only when they have made them all, and `matched` only for a key of the range that
-  passes every scale. Either way, no earlier key of the range passes every scale.
+  passes every scale. Either way, the key is from the lowest to the highest, if those are known, and
+  no earlier such key of the range passes every scale.
 - `search` reports the probes that it made, and probes no block twice. A query that's allowed a
   probe for each scale never runs out at its first key, so it can be carried on from where it did.
 - The scales' bits never add up to more than the budget, and a new filter uses all but at most 63.
@@ -174,11 +196,13 @@ budget to scales of different widths.
   even division, and its forecast is compared with real queries. It isn't always the best one.
 - That with plenty of bits, every sample width is served, and none runs out of probes beside a key.
 - That the order of the sample widths makes no difference.
-- Exactly how many probes a query takes, which is compared with a plain version at each budget.
+- Exactly how many probes a query takes, which is compared with a plain version at each budget, on
+  the range as it's cut down.
 - That the default is 1,024 probes, which reason a `BadPlan` gives, and each refusal's message.
 - That the same keys give the same bytes, however they were ordered, repeated or merged in.
-- That filters which were saved in version 1 still load with all their keys (tests/version_1.tests),
-  and that a reader in Python gets the same answers from them (test/other_reader.py).
+- That filters which were saved in versions 1 and 2 still load with all their keys
+  (tests/version_1.tests and tests/version_2.tests), and that a reader in Python gets the same
+  answers from them (test/other_reader.py).
 - That a billion bits save and load in under two seconds each (test/billion_bits.stet), and that a
   scale which claims more bits than are there is refused without taking that memory. Peak memory
   was only measured by hand. The one in four billion is the usual figure for a 32-bit CRC.
