@@ -147,45 +147,61 @@ Short gaps bring more false hits, since more of their ranges end in a block of t
 holds a key. If yours are short, give enough bits that `scales()` ends with a block width of 1.
 
 ## What's proved
+**Keys**
 - A range that holds an added key is never called empty, whatever adding, merging, saving and
   loading follows, and whatever the probe budget. The same goes for a filter that got the key by a
   merge (proved.stet).
-- A new filter, or an empty one like another, says that it has no keys. Adding and merging keep the
-  lowest and highest key exact, so they're the same however the keys were ordered, repeated or
-  merged in. They only become unknown by loading version 1 with a bit set, or merging that in.
-- A range that's beyond all the keys, or any range of a filter with no keys, is empty after no
-  probes, and no probe is ever made below the lowest key or above the highest. That's unless those
-  two are unknown.
-- A new filter has no bits set, adding sets only the bits that the keys hash to, and a merge gives
-  exactly the bits of the two filters.
-- A merge is refused exactly when the scales differ, and then changes nothing. Adding and merging
-  never change a filter's scales, `budget_bits` or `expected_keys`, and filters that were made from
-  the same arguments can always be merged.
-- `empty_like` gives the same budget, expected keys and scales with no bits set, and the two filters
-  can always be merged, whatever each has taken in since.
-- What was saved always loads, as an identical filter. It's laid out as FORMAT.md says, in exactly
-  `saved_size()` bytes, which is at most the scales' bits divided by 8, plus 64, plus 16 a scale.
-  `load` accepts just the bytes that lay out a valid filter, and probes use FORMAT.md's hash.
-- Saved bytes with one byte changed, cut short or with more at the end are refused. A refusal gives
-  the first reason that applies, and an unknown version's number.
-- What this list says of queries and of staying within the budget holds for a loaded filter too,
-  whatever bytes it came from.
-- `query` and `search` give the same answer, and make at most `max_probes` probes. They say
-  `out_of_probes` only when they have made them all, and `matched` only for a key of the range that
-  passes every scale. Either way, the key is from the lowest to the highest, if those are known, and
-  no earlier such key of the range passes every scale.
-- `search` reports the probes that it made, and probes no block twice. A query that's allowed a
-  probe for each scale never runs out at its first key, so it can be carried on from where it did.
+- A new filter, or one from `empty_like`, has no bits set and says that it has no keys. Adding sets
+  only the bits that the keys hash to, and a merge gives exactly the bits of the two filters.
+- The lowest and highest key are exact, however the keys were ordered, repeated or merged in. They
+  only become unknown if you load a version 1 filter that has keys, or merge one in.
+
+**Queries**
+- `query` and `search` give the same answer, and make at most `max_probes` probes. `search` reports
+  how many it made, and probes no block twice.
+- Unless `bounds` is `:unknown`, only keys from the lowest to the highest are probed or named in an
+  answer. A range beyond them, or any range of a filter with no keys, is empty after no probes.
+- `matched` names a key of the range that passes every scale. `out_of_probes` names a key of the
+  range too, and only comes once all the probes are spent. Either way, the range holds no added key
+  before that one.
+- A query that's allowed a probe for each scale never runs out at the first key of its range, so
+  you can carry on from where it stopped.
+
+**Budgets and merging**
 - The scales' bits never add up to more than the budget, and a new filter uses all but at most 63.
   `scales()` reports each scale as it's stored.
-- A filter is refused only for a budget out of range, no widths, or a width or `expected_keys`
-  below 1. A query is refused only if its ends are swapped.
-- Planning, queries, saving and loading end, and no call panics, short of running out of memory.
-  A negative `max_probes` isn't a Size, so it panics in your own code, before the call.
+- Adding and merging never change a filter's scales, `budget_bits` or `expected_keys`, and
+  `empty_like` keeps all three.
+- A merge is refused exactly when the scales differ, and then changes nothing. So a filter can
+  always be merged with one from its `empty_like`, or with one made from the same arguments.
 
-The proofs count the scales' bits, and not the memory around them. They say that the hash is
-FORMAT.md's, but not that it's a good one. Of the plan, they only say that it hands out the whole
-budget to scales of different widths.
+**Saving and loading**
+- What was saved always loads, as an identical filter.
+- The bytes are laid out as FORMAT.md says, and probes use its hash. `load` accepts only bytes that
+  lay out a valid filter.
+- There are exactly `saved_size()` bytes, which is at most the scales' bits divided by 8, plus 64,
+  plus 16 a scale.
+- Saved bytes with one byte changed, cut short or with more at the end are refused. A refusal gives
+  the first reason that applies, and an unknown version's number.
+- Whatever bytes a filter was loaded from, it keeps within its bit budget and your probe budget, and
+  never misses a key that you add afterwards.
+
+**Refusals and panics**
+- Making a filter fails only for a budget out of range, no widths, or a width or `expected_keys`
+  below 1. A query fails only if its ends are swapped.
+- Planning, queries, saving and loading end, and no call panics, short of running out of memory.
+  But a `max_probes` below 0 or above 2^56, such as `Int.max_value()`, isn't a Size, so it panics in
+  your own code, before the call.
+
+**What the proofs leave out**
+- Forged bytes. They can hide keys that were added before saving, or give a wrong lowest or highest
+  key, and still load.
+- Other releases. That an earlier release's bytes load is only tested. Nothing proves that another
+  release divides the same arguments alike, so use `empty_like` to make a filter that you'll merge
+  with a loaded one.
+- How seldom false hits occur. Nothing proves that the hash is a good one, or that the division of
+  the bits suits your samples.
+- The memory around the scales' bits.
 
 ## What's only tested
 - How seldom false hits occur: on scattered keys (tests/accuracy.tests), on runs, bursts and even
