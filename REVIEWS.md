@@ -39,3 +39,45 @@ None is a bug, since README.md or NOTES.md allows each. The one that could hurt 
    30 and 60 and 8 bits a key got 27% false hits on free hours, and 7% with six equal scales. From
    12 bits a key, the plan did better.
 7. **`max_probes: Int.max_value()`, meant as no limit, panics in the caller.** The most is 2^56.
+
+## 2027-01-09, a second review, at c69068f
+**No bug was found.**
+
+### What was tried
+It looked where the review above didn't, through callers that aren't committed.
+- Other targets. 3,000 random filters were planned, filled, saved, loaded and queried in native,
+  JavaScript and WebAssembly builds. The sizes, checksums, answers and probe counts were the same.
+- A writer in Python, made from FORMAT.md, for 3,000 filters in both versions with up to 63 scales
+  that no plan would choose. Each loaded and saved unchanged, and `empty_like`, adding and merging
+  gave the writer's bytes. 60,000 queries of them agreed with test/other_reader.py and missed no
+  key. Carrying on with one probe for each scale reached the same answer as one long query.
+- A save that's torn at each byte, over an older save or zeros, one that's doubled or padded, and
+  one whose newlines were changed. Each was refused. A filter whose words hold another one loaded.
+- 63 patterns of keys, such as strides up to 2^49, the bits of floats, Snowflake ids and multiples
+  of the hash's own constant. At 10 bits a key, all got 0.7% to 0.9% of false hits.
+- A million keys added to 16 copies of a filter on several cores, then saved, loaded and merged,
+  and one filter queried from several cores at once. Bytes and answers were those of one core.
+- The plan for 18 single widths at 2 to 128 bits a key, for 400 mixes against plans for other
+  samples, and with one stray sample of the highest Int, which added at most 0.4% of false hits.
+  Planning took at most half a second for 64 bits to 8 billion, and for any `expected_keys` tried.
+- `stet release` of the package, and `stet prove deps` in a program that adds it. Both pass.
+
+### More known gaps, for the owner to decide
+None hides a key, and README.md or NOTES.md allows each. The one that could hurt most is first.
+
+8. **Without `expected_keys`, a rare width can go unserved however large the budget is.** Make a
+   filter of a billion bits, with 99 samples of 1 and one of 3,600, and add A's 1,000 keys. It plans
+   for 100 million keys and stores only blocks of 1, so 20,001 to 23,600 runs out of probes, as did
+   all 999 empty ranges of that width that were tried. With `expected_keys: 1000` it's empty, even
+   at 32,000 bits. NOTES.md allows this, since its 2% is an average over the samples. But it's the
+   symptom that dd54f53 treated as a bug, and README.md's "with plenty of bits, every sample width
+   is served" doesn't say that the bits are counted for each expected key.
+9. **README.md's "about 80 bits a key" for widths 1 and 86,400,000 is too few for a small filter.**
+   With 1,000 bits and `expected_keys: 10`, add 12,345 + n × 864,000,000 for n from 0 to 9. The
+   empty day from 777,612,345 to 864,012,344 runs out of probes, and with 1,024 bits it's empty.
+   At 80 to 102 bits a key, 70% or more of the days that hold one of ten keys ran out. Two keys need
+   192 bits each. The figure held for 29 to 40 keys, and for the larger counts that were tried.
+10. **On a tight budget, true samples can give a worse plan than incomplete ones.** Take the widths
+    3, 32 (five times), 87 (twice), 2,360 and 3,261 (twice), at 16 bits for each of 20,000 keys.
+    Empty ranges in that mix, within 4 widths of a key, got 14.5% of false hits. With the 3 left out
+    of the samples, the same mix got 8.6%.
