@@ -1,22 +1,35 @@
 // A filter that chooses its own number of keys has to serve each of its sample widths.
 import random
 import rangefilter { Filter }
+import ./old_release
 
 // Returns keys that are far apart, even for ranges of 2^40.
-fn scattered_keys(count: Size) -> List<Int> {
-  var rng = random.new(1)
+fn scattered_keys(count: Size, seed: Int) -> List<Int> {
+  var rng = random.new(u64(seed))
   List.filled_by(count, n => (n << 46) + rng.below(1 << 44))
 }
 
-// Queries empty ranges that start within four widths after a key.
-fn false_hit_percent(filter: Filter, keys: [Int], width: Int) -> F64 {
-  var rng = random.new(2), hits = 0
-  for at in 0..4000 {
-    low = keys[at % keys.size] + 1 + rng.below(4 * width)
-    hits += Int(filter.query(low, low + width - 1) is not :empty)
+// Fills the filter, and queries empty ranges that start within four widths after a key.
+// The seeds are fixed, so the counts never vary.
+fn false_hit_percent(blank: Filter, width: Int) -> F64 {
+  // A few keys are lucky or unlucky as a whole, so a small filter is filled many times.
+  fillings = 2000.ceil_div(blank.expected_keys)
+  var rng = random.new(2), hits = 0, queries = 0
+  for seed in 0..fillings {
+    keys = scattered_keys(blank.expected_keys, seed)
+    var filter = copy blank
+    filter.add_all(keys)
+
+    // If it knew its highest key, the ranges after that one wouldn't reach the scales.
+    filter = old_release.reloaded(filter)
+    for at in 0..4000 / fillings {
+      low = keys[at % keys.size] + 1 + rng.below(4 * width)
+      hits += Int(filter.query(low, low + width - 1) is not :empty)
+      queries += 1
+    }
   }
 
-  F64(hits) / 40.0
+  100.0 * F64(hits) / F64(queries)
 }
 
 test "a large budget serves a rare width, right after each key" {
@@ -40,13 +53,9 @@ const lopsided_samples: List<Lopsided> = [
 
 test "a full filter serves a rare width as well as a common one" {
   samples = each(lopsided_samples)
-  var filter = Filter(320_000, List.filled(samples.copies, samples.common) + [samples.rare])
+  filter = Filter(320_000, List.filled(samples.copies, samples.common) + [samples.rare])
   expect filter.expected_keys >= 4000
-  keys = scattered_keys(filter.expected_keys)
-  filter.add_all(keys)
-  for width in [samples.common, samples.rare] {
-    expect false_hit_percent(filter, keys, width) < 3.0
-  }
+  for width in [samples.common, samples.rare] { expect false_hit_percent(filter, width) < 3.0 }
 }
 
 test "a rare width counts the same, whether it's listed first or last" {
@@ -61,4 +70,48 @@ test "a rare width counts the same, whether it's listed first or last" {
 test "single keys get 10 bits each, and a budget that serves no key is planned for one" {
   expect Filter(320_000, [1]).expected_keys == 32_000
   expect Filter(64, [1, 1 << 30, 1 << 60]).expected_keys == 1
+}
+
+// A width, and how many times it's listed.
+type Sample = (Int, Size)
+
+fn expect_each_served(budget_bits: Int, samples: [Sample]) {
+  filter = Filter(budget_bits, samples.flat_map(((width, copies)) => List.filled(copies, width)))
+
+  // Planning for hardly any keys would serve them too.
+  expect filter.expected_keys >= budget_bits / 320
+  for (width, _) in samples { expect false_hit_percent(filter, width) < 3.0 }
+}
+
+test "whatever the budget and the samples, a full filter serves each width" {
+  set_time_limit(120s)
+  var rng = random.new(u64(each(0..200))), samples = List<Sample>()
+  shifts = rng.between(8, 40)
+  for _ in 0..rng.between(1, 4) {
+    shift = rng.below(shifts)
+    samples.push(((1 << shift) + rng.below(1 << shift), 10.pow(rng.below(5))))
+  }
+
+  expect_each_served(640 << rng.below(10), samples)
+}
+
+test "a width is served even if a commoner one is just over half as wide" {
+  shift = each(4, 6, 8, 9)
+  expect_each_served(320_000, [(1, 100_000), (1 << shift, 1000), ((2 << shift) - 1, 1)])
+}
+
+// With some more keys, each rare width here averages under 1,024 probes, and yet often runs out.
+test "a width isn't served if its probes only fit on average" {
+  mixes: List<List<Sample>> = [
+    [(13, 10_000), (3, 3), (7674, 3)],
+    [(2154, 100_000), (1_987_559, 10)],
+    [(1, 10_000), (23_512, 3)],
+    [(18, 10_000), (427_260_108, 1)],
+  ]
+  expect_each_served(320_000, each(mixes))
+}
+
+test "a filter of a few words serves each width, though its bits fill unevenly" {
+  expect_each_served(64, [(1497, 100), (7304, 1)])
+  expect_each_served(256, [(1, 100_000), (6, 10), (774, 1000), (10_851, 1)])
 }
