@@ -50,7 +50,7 @@ pub fn Workload.new(widths: [Width], key_count: Int) -> Workload {
 
 // Returns the average cost of a query, where a false hit costs 1.
 pub fn Workload.cost(self, division: Division) -> F64 {
-  var column = Column {}, next_shift = 0, total = 0.0
+  var column = Column.of(Outlook {}), next_shift = 0, total = 0.0
   for band in @bands {
     while next_shift <= band.shift {
       if next_shift > 0 { column = column.doubled(next_shift) }
@@ -62,7 +62,7 @@ pub fn Workload.cost(self, division: Division) -> F64 {
     }
 
     // Coarser scales are taken to be occupied, so each costs a probe and rules nothing out.
-    outlook = column.query(band)
+    outlook = average_query(column, band)
     probes = outlook.probes + F64(division[next_shift..].count(words => words > 0))
     total += band.share * (outlook.passes + probes / probes_per_false_hit)
   }
@@ -87,46 +87,60 @@ fn Workload.false_hit_rate(self, word_count: Size) -> F64 {
 
 fn Workload.bits_per_key(self, word_count: Size) -> F64 { F64(word_count * word_bits) / @key_count }
 
-// What to expect from searching some keys, none of which was added: the chance of failing to rule
-// them out, and the probes that it takes. With no scales, nothing is ruled out.
+// What to expect from searching some keys, none of which was added.
+trait Estimate: Plain {
+  // Searches `next` too, unless this search already found a hit.
+  then(self, next: Self) -> Self
+
+  // Makes one probe first, and only searches if that hits.
+  behind_probe(self, hit_chance: F64) -> Self
+  or_by_chance(self, chance: F64, other: Self) -> Self
+}
+
+// The chance of failing to rule the keys out, and the probes that it takes on average. With no
+// scales, nothing is ruled out.
 data Outlook { passes: F64 = 1.0, probes: F64 = 0.0 }
 
 const nothing_to_search = Outlook { passes: 0.0, probes: 0.0 }
 
-// Searches `next` too, unless this search already found a hit.
-fn Outlook.then(self, next: Outlook) -> Outlook {
-  probes = @probes + (1.0 - @passes) * next.probes
-  if probes >= F64(default_max_probes) {
-    return Outlook { passes: 1.0, probes: F64(default_max_probes) }
+Outlook is Estimate {
+  fn then(self, next: Outlook) -> Outlook {
+    probes = @probes + (1.0 - @passes) * next.probes
+    if probes >= F64(default_max_probes) {
+      return Outlook { passes: 1.0, probes: F64(default_max_probes) }
+    }
+
+    Outlook { passes: @passes + (1.0 - @passes) * next.passes, probes }
   }
 
-  Outlook { passes: @passes + (1.0 - @passes) * next.passes, probes }
-}
+  fn behind_probe(self, hit_chance: F64) -> Outlook {
+    Outlook { passes: hit_chance * @passes, probes: 1.0 + hit_chance * @probes }
+  }
 
-// Makes one probe first, and only searches if that hits.
-fn Outlook.behind_probe(self, hit_chance: F64) -> Outlook {
-  Outlook { passes: hit_chance * @passes, probes: 1.0 + hit_chance * @probes }
-}
-
-fn Outlook.or_by_chance(self, chance: F64, other: Outlook) -> Outlook {
-  Outlook {
-    passes: @passes + chance * (other.passes - @passes),
-    probes: @probes + chance * (other.probes - @probes),
+  fn or_by_chance(self, chance: F64, other: Outlook) -> Outlook {
+    Outlook {
+      passes: @passes + chance * (other.passes - @passes),
+      probes: @probes + chance * (other.probes - @probes),
+    }
   }
 }
 
-// The outlook for each kind of block of one width, given the scales that are no coarser than it.
-data Column {
+// The estimate for each kind of block of one width, given the scales that are no coarser than it.
+data Column<T: Estimate> {
   // The block lies wholly inside the range.
-  inner: Outlook = Outlook {},
+  inner: T,
   // The range ends in the block, and the rest of the block is empty too.
-  clear_edge: Outlook = Outlook {},
+  clear_edge: T,
   // The range ends in the block, and the rest of the block holds a key.
-  occupied_edge: Outlook = Outlook {},
+  occupied_edge: T,
+}
+
+fn Column.of(block: T) -> Column<T> {
+  Column { inner: block, clear_edge: block, occupied_edge: block }
 }
 
 // Returns the column for blocks of this shift, each of which is two of this column's blocks.
-fn Column.doubled(self, shift: Shift) -> Column {
+fn Column.doubled(self, shift: Shift) -> Column<T> {
   // The half in which the range doesn't end is as likely to be inside it as outside.
   clear_edge = @clear_edge.or_by_chance(0.5, @clear_edge.then(@inner))
   occupied_edge = @occupied_edge.or_by_chance(0.5, @occupied_edge.then(@inner))
@@ -141,7 +155,7 @@ fn Column.doubled(self, shift: Shift) -> Column {
 }
 
 // Returns the column as it is when its blocks are stored as a scale.
-fn Column.probed(self, false_hit_rate: F64) -> Column {
+fn Column.probed(self, false_hit_rate: F64) -> Column<T> {
   Column {
     inner: @inner.behind_probe(false_hit_rate),
     clear_edge: @clear_edge.behind_probe(false_hit_rate),
@@ -150,10 +164,10 @@ fn Column.probed(self, false_hit_rate: F64) -> Column {
 }
 
 // A query starts in one block, may end in a second, and may cover a third between them.
-fn Column.query(self, band: Band) -> Outlook {
+fn average_query(column: Column<Outlook>, band: Band) -> Outlook {
   // A block of one key can't stick out.
   occupied_chance = neighbor_chance * (1.0 - 1.0 / F64(1 << band.shift))
-  edge = @clear_edge.or_by_chance(occupied_chance, @occupied_edge)
-  middle = nothing_to_search.or_by_chance(max(band.blocks - 2.0, 0.0), @inner)
+  edge = column.clear_edge.or_by_chance(occupied_chance, column.occupied_edge)
+  middle = nothing_to_search.or_by_chance(max(band.blocks - 2.0, 0.0), column.inner)
   edge.then(middle).then(nothing_to_search.or_by_chance(min(band.blocks - 1.0, 1.0), edge))
 }
