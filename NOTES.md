@@ -28,12 +28,18 @@
 12. A range beyond all my keys is called empty, and costs no probe.
 13. The lowest and highest key are exact, and the same however my keys were ordered, repeated or
     merged in.
+14. If I leave out the expected keys, and add no more scattered keys than the filter plans for,
+    every width that I listed is served, unless the budget can't serve even one key.
+15. A filter that's given its expected keys answers and saves exactly as in earlier releases.
 
 ## Other rules
-- A budget "serves its keys well" if the forecast for the sample queries is at most 2% of false
-  hits, counting 8,192 probes as one false hit. If no number of keys gets there, it plans for one.
-- The division is fixed when the filter is made. It assumes the default probe budget, and that empty
-  ranges lie a few of their own widths from a key.
+- A width is "served" if it gets at most about 2% of false hits, taken alone. Running out of probes
+  on an empty range is a false hit, and only taking many probes is not.
+- Without `expected_keys`, a filter starts from 8 bits a key, and takes a fifth off the number of
+  keys until the forecast says that each width is served. If no number gets there, it plans for one.
+  It's then the same as a filter that was given that number. This takes about a second at most.
+- The division is fixed when the filter is made. It and the number of keys assume the default probe
+  budget, and that empty ranges lie a few of their own widths from a key.
 - The division makes no allowance for keys in runs, which share their coarse blocks. On a tight
   budget, an even division may serve them better.
 - If a query of the widest sample could spend the default probes on its way to a key, scales are

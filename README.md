@@ -41,11 +41,11 @@ takes no probes. demo/main.stet merges two calendars. Build it with
 
 | Call | What it does |
 |-|-|
-| `Filter(budget_bits, widths, expected_keys)` | Makes an empty filter, or fails with a `BadPlan`. The budget is from 64 to 2^54 bits, and is allocated at once. Without `expected_keys`, it plans for as many keys as the budget serves well, and `filter.expected_keys` says how many that is. |
+| `Filter(budget_bits, widths, expected_keys)` | Makes an empty filter, or fails with a `BadPlan`. The budget is from 64 to 2^54 bits, and is allocated at once. Without `expected_keys`, it plans for [about as many keys as the budget serves well](#leaving-out-the-expected-keys), and `filter.expected_keys` says how many that is. |
 | `add(key)`, `add_all(keys)` | Adds keys. `add_all` is faster for a large batch. Keys can't be removed. |
 | `query(low, high, max_probes)` | Asks about the keys from `low` to `high`, **both included**. A probe is one lookup at one scale, and `max_probes` is a Size that defaults to 1,024. It fails with `ReversedRange` if `low > high`. |
 | `search(low, high, max_probes)` | The same, but returns the number of probes too. |
-| `merge(other)` | Adds another filter's keys. It fails with `DifferentScales` unless both divided their bits alike, as they do if they were made from the same arguments, with the widths in any order. Set `expected_keys` to the number of keys after merging. |
+| `merge(other)` | Adds another filter's keys. It fails with `DifferentScales` unless both divided their bits alike, as they do if one release made them from the same arguments, with the widths in any order. Set `expected_keys` to the number of keys after merging. |
 | `bounds` | A field that's `:exact(lowest, highest)` or `:no_keys`. It's `:unknown` only if some keys came from [an earlier release's bytes](#filters-that-an-earlier-release-saved). |
 | `scales()` | Lists each scale's block width, bits and number of hashes. |
 | `empty_like()` | Makes a filter with the same budget, expected keys and scales, and no keys. The two can always be merged. |
@@ -116,7 +116,7 @@ These are false hits on empty ranges, among a million random keys.
 - Keys in one block of the finest scale can't be told apart, and wide samples get a coarse finest
   scale. If your ranges often end right beside a key, add smaller widths in steps down to 1, and
   more bits.
-- With too few bits for all the samples, the filter gives up on some widths to serve the others.
+- With too few bits for its `expected_keys`, the filter gives up on some widths to serve the others.
   Rare ones tend to go first.
 - If the samples are far apart, the scales between them are only stored when there are bits to
   spare. Until then, a wide range that holds or touches a key tends to run out of probes. Samples of
@@ -126,6 +126,21 @@ These are false hits on empty ranges, among a million random keys.
 At that size a probe took about 25 ns and adding a key 15 to 65 ns. At 20 million keys, a probe took
 about 80 ns. To measure your machine, build with `stet build bench/main.stet -o tmp/bench`, and run
 `tmp/bench 1000000`.
+
+### Leaving out the expected keys
+The filter then plans for about the most keys at which **each sample width, however rare, gets at
+most about 2% of false hits**, or for one key if no number gets there. Running out of the default
+1,024 probes on an empty range counts as a false hit, but only taking many doesn't. Planning takes
+about a second at most, and a few milliseconds for a few narrow widths.
+
+- **One stray sample can lower the number of keys a lot.** 320,000 bits plan for 32,000 keys if each
+  sample is 1, and for 5,368 if just one in 10,000 is 1,000,000. So list only widths that matter.
+- **Such a filter may not merge with one that an earlier release made from the same arguments.**
+  Those releases went by the average over the samples, so they could choose another number of keys,
+  and other scales. Their saved filters load as they were. To make one that merges with them, use
+  `loaded.empty_like()`. A filter that's given its `expected_keys` divides its bits as it always did.
+- The 2% is for scattered keys, and ranges that are a few widths from them. Ranges that touch a key
+  can do worse, as the table shows, and so can a filter of a few words, by chance.
 
 ### Keys in runs and bursts
 These are false hits on empty ranges of the widest sample, among a million keys. The calendar's keys
@@ -210,7 +225,14 @@ holds a key. If yours are short, give enough bits that `scales()` ends with a bl
 - That the hash spreads keys evenly, and independently at each scale.
 - How well the division suits the samples. It's compared with plans for other widths and with an
   even division, and its forecast is compared with real queries. It isn't always the best one.
-- That with plenty of bits, every sample width is served, and none runs out of probes beside a key.
+- That with plenty of bits for each expected key, every sample width is served, and none runs out of
+  probes beside a key.
+- That without `expected_keys`, a full filter has under 3% of false hits at each sample width, for
+  some 200 budgets and mixes (tests/capacity.tests). That it plans for about the most keys is only
+  tested as a lower limit on their number. That planning takes about a second is tested with a limit
+  of four (test/planning_time.stet).
+- That a filter with `expected_keys` has the same scales and bytes as in earlier releases
+  (tests/given_keys.tests).
 - That the order of the sample widths makes no difference.
 - Exactly how many probes a query takes, which is compared with a plain version at each budget, on
   the range as it's cut down.

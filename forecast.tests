@@ -1,10 +1,18 @@
 import random
 
 // With 64 keys, a scale's words are also its bits per key.
-fn cost_of(widths: [Width], scales: [(Shift, Size)]) -> F64 {
+fn division_of(scales: [(Shift, Size)]) -> Division {
   var division: Division = [0; max_shift + 1]
   for (shift, bits_per_key) in scales { division[shift] = bits_per_key }
-  Workload(widths, 64).cost(division)
+  division
+}
+
+fn cost_of(widths: [Width], scales: [(Shift, Size)]) -> F64 {
+  Workload(widths, 64).cost(division_of(scales))
+}
+
+fn worst_of(widths: [Width], scales: [(Shift, Size)]) -> F64 {
+  Workload(widths, 64).worst_false_hit_chance(division_of(scales))
 }
 
 test "a query of one key costs a probe and a Bloom filter's textbook rate of false hits" {
@@ -35,6 +43,19 @@ test "each sample counts equally, in any order" {
 
 test "a cost is never negative, huge or NaN" (width: Width, scales: [(Shift, Size)]) {
   expect 0.0 <= cost_of([width], scales) < 2.0
+}
+
+test "a query that takes all its probes isn't a false hit, and one that needs another is" {
+  expect worst_of([1024], [(0, 100)]) < 0.000001
+  expect worst_of([1025], [(0, 100)]) == 1.0
+  expect worst_of([1024], [(20, 100), (0, 100)]) == 1.0
+}
+
+test "the worst width is the one that would fare worst alone, however rare it is" {
+  scales: List<(Shift, Size)> = [(3, 8), (6, 4)]
+  rare: Width = each(1, 127, 5000)
+  expect worst_of(List.filled(1000, Width(64)) + [rare], scales) == worst_of([rare], scales)
+  expect worst_of([rare], scales) > worst_of([64], scales)
 }
 
 // The planner sees the samples only through a Workload, and the least difference can tip a tie.

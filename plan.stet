@@ -11,8 +11,8 @@ const max_parcels = 256
 // How many parcels of one size may be moved. This only ends a long run of tiny gains.
 const max_moves = 256
 
-// A budget is said to serve its keys well if the forecast is no worse than 2% of false hits.
-const acceptable_cost = 0.02
+// A budget is said to serve its keys well if no sample width is forecast more false hits than this.
+const acceptable_false_hits = 0.02
 
 // Bridges are needed if a walk down to a key could take all of a query's probes. They then cut it
 // to under half of them, which leaves the rest for their own false hits.
@@ -34,11 +34,15 @@ pub fn capacity(word_count: WordCount, widths: [Width]) -> Int {
   require widths.size >= 1
   claim result >= 1
 
-  // No filter of this kind gets to 2% with fewer than 8 bits a key.
+  samples = Workload(widths, key_count: 1)
+
+  // No filter of this kind gets to 2% with fewer than 8 bits a key. From there it has to go step by
+  // step, since a division for fewer keys can serve a width worse.
   var key_count = word_count * scale.word_bits / 8
   while key_count > 1 {
-    workload = Workload(widths, key_count)
-    if workload.cost(divide(word_count, workload)) <= acceptable_cost { break }
+    workload = samples.with_keys(key_count)
+    division = divide(word_count, workload)
+    if workload.worst_false_hit_chance(division) <= acceptable_false_hits { break }
     key_count = key_count * 4 / 5
   }
 

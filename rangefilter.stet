@@ -101,7 +101,8 @@ pub type Filter {
 // Makes an empty filter, and divides `budget_bits` among its scales to suit queries like the
 // samples. A query's width is how many keys it covers, and a width that's listed twice counts
 // twice. More than `expected_keys` may be added, at the price of more false hits. If it's left
-// out, the filter plans for as many keys as the budget can serve well.
+// out, the filter plans for about the most keys at which each sample width, however rare, gets at
+// most about 2% of false hits.
 pub fn Filter.new(budget_bits: Int, widths: [Int], expected_keys: Int? = none) -> Filter
     fails BadPlan {
   claim succeeds

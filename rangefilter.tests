@@ -341,6 +341,24 @@ test "the forecast is close to what queries near a key really cost" {
   expect 0.5 < cost / Workload([width], keys.size).cost(division) < 1.25
 }
 
+test "the forecast for one width is close to how often it really runs out of probes" {
+  // A false hit at the coarse scale costs 512 probes, so it takes two to run out.
+  width = each(8000, 16_000, 32_000)
+  keys = List.filled_by(6400, n => (n << 40) + n * n)
+  var division: forecast.Division = [0; scale.max_shift + 1], shapes = List<Shape>()
+  workload = Workload([width], keys.size)
+  for (shift, word_count) in [(9, 800), (0, 4000)] {
+    division[shift] = word_count
+    shapes.push(Shape { shift, word_count, hash_count: workload.hash_count(word_count) })
+  }
+
+  var filter = filter_of(shapes)
+  filter.add_all(keys)
+  starts = List.filled_by(keys.size, at => keys[at] + 1 + at * 7919 % (4 * width))
+  measured = streams.hit_percent(filter, starts, width) / 100.0
+  expect 0.5 < measured / workload.worst_false_hit_chance(division) < 1.25
+}
+
 test "filters made alike keep their budget, and merge with no key lost" (
   extra_bits: u16,
   width: Width,

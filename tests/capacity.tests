@@ -72,6 +72,13 @@ test "single keys get 10 bits each, and a budget that serves no key is planned f
   expect Filter(64, [1, 1 << 30, 1 << 60]).expected_keys == 1
 }
 
+test "a filter that chose its number of keys is the same as one that's given that number" {
+  samples = each(lopsided_samples)
+  widths = List.filled(samples.copies, samples.common) + [samples.rare]
+  filter = Filter(320_000, widths)
+  expect filter == Filter(320_000, widths, filter.expected_keys)
+}
+
 // A width, and how many times it's listed.
 type Sample = (Int, Size)
 
