@@ -120,8 +120,9 @@ These are false hits on empty ranges, among a million random keys.
   Rare ones tend to go first.
 - If the samples are far apart, the scales between them are only stored when there are bits to
   spare. Until then, a wide range that holds or touches a key tends to run out of probes. Samples of
-  1 and 86,400,000 (a day in milliseconds) need about 80 bits a key to avoid that, or about 48 if
-  you also list 100, 10,000 and 1,000,000.
+  1 and 86,400,000 (a day in milliseconds) need 80 bits a key to avoid that, or 64 if you also
+  list 100, 10,000 and 1,000,000. **Either way, give at least 2,560 bits in all,** since each scale
+  takes whole words of 64 bits, however few the keys are.
 
 At that size a probe took about 25 ns and adding a key 15 to 65 ns. At 20 million keys, a probe took
 about 80 ns. To measure your machine, build with `stet build bench/main.stet -o tmp/bench`, and run
@@ -233,6 +234,8 @@ holds a key. If yours are short, give enough bits that `scales()` ends with a bl
   of four (test/planning_time.stet).
 - That a filter with `expected_keys` has the same scales and bytes as in earlier releases
   (tests/given_keys.tests).
+- That the budgets above for widths 1 and 86,400,000 are enough, for 1 to 100, 1,000 and 10,000 keys
+  (tests/advice.tests).
 - That the order of the sample widths makes no difference.
 - Exactly how many probes a query takes, which is compared with a plain version at each budget, on
   the range as it's cut down.
