@@ -143,6 +143,16 @@ about a second at most, and a few milliseconds for a few narrow widths.
 - The 2% is for scattered keys, and ranges that are a few widths from them. Ranges that touch a key
   can do worse, as the table shows, and so can a filter of a few words, by chance.
 
+### Is my budget tight?
+A filter that's given its `expected_keys` takes any budget without a warning, and **on a tight one,
+more bits or truer samples can do worse.** With widths 1, 60, 3,600 and 86,400, ranges of the widest
+got 22% of false hits at 16 bits a key, and 33% at 24. With another mix at 16 bits, leaving out a
+true sample cut the false hits from 14% to 9%.
+
+To tell, leave out `expected_keys`, and see whether the filter plans for as many keys as you have:
+`Filter(budget_bits, widths).expected_keys >= key_count`. If it doesn't, give it more bits or fewer
+widths. If it does, use that filter, or pass on its number, since another is divided differently.
+
 ### Keys in runs and bursts
 These are false hits on empty ranges of the widest sample, among a million keys. The calendar's keys
 are busy minutes. The logs' are milliseconds, in bursts with pauses of up to 10 minutes (quiet) or
@@ -234,8 +244,8 @@ holds a key. If yours are short, give enough bits that `scales()` ends with a bl
   of four (test/planning_time.stet).
 - That a filter with `expected_keys` has the same scales and bytes as in earlier releases
   (tests/given_keys.tests).
-- That the budgets above for widths 1 and 86,400,000 are enough, for 1 to 100, 1,000 and 10,000 keys
-  (tests/advice.tests).
+- That the budgets above for widths 1 and 86,400,000 are enough, for 1 to 100, 1,000 and 10,000
+  keys, and that the two tight mixes above can be told that way (tests/advice.tests).
 - That the order of the sample widths makes no difference.
 - Exactly how many probes a query takes, which is compared with a plain version at each budget, on
   the range as it's cut down.

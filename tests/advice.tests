@@ -1,6 +1,8 @@
 // Follows the advice in README.md on choosing a budget. If a figure changes here, change it there.
+import random
 import rangefilter { Filter }
 import ./old_release
+import ./streams
 
 const day = 86_400_000
 
@@ -34,5 +36,49 @@ test "with the advised budget, no day that holds or touches a key runs out of pr
         expect asked.query(low, low + day - 1) is not :possibly_occupied(:out_of_probes(_))
       }
     }
+  }
+}
+
+// The two mixes that README.md gives as tight.
+const four_widths: List<Int> = [1, 60, 3600, 86_400]
+const eleven_widths: List<Int> = [3, 32, 32, 32, 32, 32, 87, 87, 2360, 3261, 3261]
+
+fn scattered_keys() -> List<Int> {
+  var rng = random.new(2)
+  List.filled_by(2000, n => 10 * n * day + rng.below(day))
+}
+
+// Queries empty ranges that start within four widths after a key.
+fn false_hit_percent(take filter: Filter, keys: [Int], widths: [Int]) -> F64 {
+  filter.add_all(keys)
+  var rng = random.new(1), total = 0.0
+  for width in widths {
+    total += streams.hit_percent(filter, keys.map(key => key + 1 + rng.below(4 * width)), width)
+  }
+
+  total / F64(widths.size)
+}
+
+test "on a tight budget, more bits or truer samples can do worse" {
+  keys = scattered_keys()
+  at_16 = false_hit_percent(Filter(16 * 2000, four_widths, 2000), keys, [86_400])
+  at_24 = false_hit_percent(Filter(24 * 2000, four_widths, 2000), keys, [86_400])
+  expect 19.0 < at_16 < 25.0 and 30.0 < at_24 < 36.0
+
+  with_all = false_hit_percent(Filter(16 * 2000, eleven_widths, 2000), keys, eleven_widths)
+  without_3 = false_hit_percent(Filter(16 * 2000, eleven_widths[1..], 2000), keys, eleven_widths)
+  expect 12.0 < with_all < 16.0 and 7.0 < without_3 < 11.0
+}
+
+test "leaving out the expected keys tells a tight budget from one that's enough" {
+  widths = each(four_widths, eleven_widths)
+  for bits_per_key in [16, 24] {
+    expect Filter(bits_per_key * 2000, widths).expected_keys < 2000
+  }
+
+  roomy = Filter(40 * 2000, widths)
+  expect roomy.expected_keys >= 2000
+  for width in widths {
+    expect false_hit_percent(roomy, scattered_keys(), [width]) < 2.0
   }
 }
