@@ -1,11 +1,10 @@
 # Notes
 
 ## Open questions about the spec
-- **What are the lowest and highest key of a filter that an earlier release saved?** Its bytes don't
-  have them, its bits can't give them exactly, and a guess could hide a key. So unless it has no
-  keys, it says that they're unknown, and its queries aren't cut down. That lasts through adding and
-  saving, and passes to any filter that it's merged into. Rules 1 and 7 come first here, so rules
-  10, 12 and 13 don't cover such a filter until it's rebuilt from its keys.
+- **Does rule 14 cover ranges that touch a key?** I took it to be about the ranges that the ticket
+  measures, which start within four widths of a key, and those farther off. With only wide samples,
+  ranges right beside a key can still be mostly false hits, as README.md's table shows. Serving
+  those too would take a scale of single keys, so every such filter would plan for fewer keys.
 
 ## Rules that must always hold
 1. A range that holds a key I added is never called empty, through any sequence of adding, merging,
@@ -23,14 +22,18 @@
 9. Whatever the bytes, loading never panics and takes memory only in proportion to their length, and
    a filter that it returns keeps rules 3 and 4.
 10. Filters with the same budget, expected keys, scales and set of keys save to the same bytes,
-    unless just one of them knows its lowest and highest key.
+    unless the lowest and highest key of just one of them are unknown (rule 16).
 11. An empty filter that's made like another can always be merged with it.
-12. A range beyond all my keys is called empty, and costs no probe.
+12. A range beyond all my keys is called empty, and costs no probe, unless the lowest and highest
+    key are unknown (rule 16).
 13. The lowest and highest key are exact, and the same however my keys were ordered, repeated or
-    merged in.
+    merged in, unless they're unknown (rule 16).
 14. If I leave out the expected keys, and add no more scattered keys than the filter plans for,
     every width that I listed is served, unless the budget can't serve even one key.
-15. A filter that's given its expected keys answers and saves exactly as in earlier releases.
+15. A filter that's given its expected keys answers and saves exactly as in the last release.
+16. A filter with keys that was saved in version 1 has an unknown lowest and highest key, since a
+    guess could hide a key. That lasts through adding and saving, and passes on by merging. Nothing
+    else makes them unknown.
 
 ## Other rules
 - A width is "served" if it gets at most about 2% of false hits, taken alone. Running out of probes
@@ -47,7 +50,8 @@
 - Adding more than `expected_keys` is allowed, and only brings more false hits.
 - A merged filter keeps its own `budget_bits` and `expected_keys`.
 - A query with `max_probes: 0` answers that it ran out of probes, at the first key of its range
-  that isn't below the lowest key, unless the range is beyond all the keys.
+  that isn't below the lowest key, unless the range is beyond all the keys. If the lowest and
+  highest key are unknown (rule 16), it's always at the first key of its range.
 - Hashes have no secret seed, so someone who picks the keys can cause false hits, but never a miss.
 - The budget covers the scales' bits alone, and not the few words that describe each scale.
 - Bytes that have the whole marker but end inside the version are damaged. Once the version is

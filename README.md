@@ -9,7 +9,8 @@ and divides your memory budget among them to suit the queries that you expect. A
 aligned blocks that overlap its range, and checks each hit at the finer scales.
 
 It also remembers its lowest and its highest key. A range that lies wholly below or above them is
-empty after no probes, and any other is first cut down to its part from the one to the other.
+empty after no probes, and any other is first cut down to its part from the one to the other. The
+exception is a filter with keys from [version 1 bytes](#filters-that-an-earlier-release-saved).
 
 ## Using it
 Add the package with `stet add PATH_TO_THIS_FOLDER local/rangefilter`, and then:
@@ -139,7 +140,7 @@ about a second at most, and a few milliseconds for a few narrow widths.
 - **Such a filter may not merge with one that an earlier release made from the same arguments.**
   Those releases went by the average over the samples, so they could choose another number of keys,
   and other scales. Their saved filters load as they were. To make one that merges with them, use
-  `loaded.empty_like()`. A filter that's given its `expected_keys` divides its bits as it always did.
+  `loaded.empty_like()`. A filter that's given its `expected_keys` divides its bits as before.
 - The 2% is for scattered keys, and ranges that are a few widths from them. Ranges that touch a key
   can do worse, as the table shows, and so can a filter of a few words, by chance.
 
@@ -242,7 +243,7 @@ holds a key. If yours are short, give enough bits that `scales()` ends with a bl
   some 200 budgets and mixes (tests/capacity.tests). That it plans for about the most keys is only
   tested as a lower limit on their number. That planning takes about a second is tested with a limit
   of four (test/planning_time.stet).
-- That a filter with `expected_keys` has the same scales and bytes as in earlier releases
+- That a filter with `expected_keys` has the same scales and bytes as in the last release
   (tests/given_keys.tests).
 - That the budgets above for widths 1 and 86,400,000 are enough, for 1 to 100, 1,000 and 10,000
   keys, and that the two tight mixes above can be told that way (tests/advice.tests).
@@ -250,7 +251,8 @@ holds a key. If yours are short, give enough bits that `scales()` ends with a bl
 - Exactly how many probes a query takes, which is compared with a plain version at each budget, on
   the range as it's cut down.
 - That the default is 1,024 probes, which reason a `BadPlan` gives, and each refusal's message.
-- That the same keys give the same bytes, however they were ordered, repeated or merged in.
+- That the same keys give the same bytes, however they were ordered, repeated or merged in, unless
+  just one filter's `bounds` is `:unknown`.
 - That filters which were saved in versions 1 and 2 still load with all their keys
   (tests/version_1.tests and tests/version_2.tests), and that a reader in Python gets the same
   answers from them (test/other_reader.py).

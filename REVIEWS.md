@@ -1,4 +1,6 @@
 # Reviews
+The owner has since decided gaps 2, 4 and 8 to 10. Gap 8 is fixed, and README.md now has figures
+that hold for gap 9. Gaps 2, 4 and 10 stay, and README.md warns of them.
 
 ## 2027-01-09, at b90a88c
 **No bug was found.**

@@ -224,7 +224,8 @@ pub fn Filter.merge(edit self, other: Filter) fails DifferentScales {
 fn Filter.shapes(self) -> List<Shape> { @layers.map(layer => layer.shape) }
 
 // Says whether any added key may lie from `low` to `high`, both included. A probe is one lookup of
-// one block at one scale. None is spent on keys below the lowest or above the highest.
+// one block at one scale. None is spent on keys below the lowest or above the highest, unless
+// those are unknown.
 pub fn Filter.query(self, low: Int, high: Int, max_probes: Size = default_max_probes) -> Answer
     fails ReversedRange {
   claim fails == (low > high)
