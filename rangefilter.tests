@@ -1,4 +1,4 @@
-import ./tests/old_release
+import ./tests/fixtures { with_unknown_bounds }
 import ./tests/streams { Placement }
 
 const lowest = Int.min_value()
@@ -15,7 +15,7 @@ fn filter_of(shapes: [Shape]) -> Filter {
 fn roomy_filter(shifts: [scale.Shift], keys: [Int]) -> Filter {
   var filter = filter_of(shifts.map(shift => Shape { shift, word_count: 256, hash_count: 4 }))
   for key in keys { filter.add(key) }
-  old_release.reloaded(filter)
+  with_unknown_bounds(filter)
 }
 
 test "a range is empty unless it holds a key, and both ends count" {
@@ -115,7 +115,7 @@ test "a query agrees with trying each key" (shifts: u8, offsets: [i8], a: i8, b:
   (start, end) = plain_cut(keys, low, high)
   expect answer == plain_query(filter, start, end)
 
-  uncut_answer = old_release.reloaded(filter).query(low, high)
+  uncut_answer = with_unknown_bounds(filter).query(low, high)
   expect uncut_answer == plain_query(filter, low, high)
   if keys.any(key => low <= key <= high) { expect answer != :empty and uncut_answer != :empty }
 }
@@ -152,7 +152,7 @@ test "at each probe budget, a search agrees with the plain one" (
   (low, high) = (Int(min(a, b)), Int(max(a, b)))
   var filter = cramped_filter(shifts, keys), part = plain_cut(keys, low, high)
   if each(false, true) and not keys.is_empty() {
-    (filter, part) = (old_release.reloaded(filter), (low, high))
+    (filter, part) = (with_unknown_bounds(filter), (low, high))
   }
 
   for allowed in 0..=filter.search(low, high).probes + 1 {

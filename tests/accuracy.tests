@@ -1,7 +1,7 @@
 // Measures false hits as a user would see them. The seeds are fixed, so the counts never vary.
 import random
 import rangefilter { Filter }
-import ./old_release
+import ./fixtures { with_unknown_bounds }
 
 const key_count = 2000
 const spacing = 1 << 40
@@ -84,7 +84,7 @@ test "a filter for one key serves far-apart widths too" {
   filter.add(12_345)
 
   // If it knew its highest key, these wouldn't reach the scales.
-  filter = old_release.reloaded(filter)
+  filter = with_unknown_bounds(filter)
   for width in [1 << 28, 1 << 52] { expect filter.query(12_346, 12_345 + width) == :empty }
 }
 
@@ -110,7 +110,7 @@ test "with plenty of bits, every sample width is served, and none runs out of pr
   filter.add_all(keys)
 
   // Without its lowest and highest key, the ranges beyond those reach the scales too.
-  if each(false, true) { filter = old_release.reloaded(filter) }
+  if each(false, true) { filter = with_unknown_bounds(filter) }
   for sample in samples {
     width = sample.width()
     for key in keys {

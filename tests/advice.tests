@@ -1,7 +1,7 @@
 // Follows the advice in README.md on choosing a budget. If a figure changes here, change it there.
 import random
 import rangefilter { Filter }
-import ./old_release
+import ./fixtures { with_unknown_bounds }
 import ./streams
 
 const day = 86_400_000
@@ -29,7 +29,7 @@ test "with the advised budget, no day that holds or touches a key runs out of pr
   filter.add_all(keys)
 
   // Without its lowest and highest key, the ranges beyond those reach the scales too.
-  for asked in [filter, old_release.reloaded(filter)] {
+  for asked in [filter, with_unknown_bounds(filter)] {
     for key in keys {
       // These end beside the key, end at it, lie around it, start at it and start beside it.
       for low in [key - day, key - day + 1, key - day / 2, key, key + 1] {

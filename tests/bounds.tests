@@ -1,20 +1,9 @@
 // Checks a filter's lowest and highest key, as a user would see them.
 import rangefilter { Bounds, DifferentScales, Filter, ReversedRange, Search }
-import ./old_release
+import ./fixtures { blank_a, filter_a, reloaded, with_unknown_bounds }
 
 const lowest = Int.min_value()
 const highest = Int.max_value()
-
-// This is "filter A" of the ticket's cases, before and after it gets its keys.
-fn blank_a() -> Filter { Filter(32_000, [1, 60, 60, 3600], expected_keys: 1000) }
-
-fn filter_a() -> Filter {
-  var filter = blank_a()
-  filter.add_all(List.filled_by(1000, n => n * 10_000))
-  filter
-}
-
-fn reloaded(filter: Filter) -> Filter { Filter.load(filter.save()) }
 
 fn empty_after(probes: Size) -> Search { Search { answer: :empty, probes } }
 
@@ -145,7 +134,7 @@ test "after any steps, a filter agrees with a plain list of its keys" (steps: [S
         other.add_all(batch)
         if step is :merge_into(_) { swap(edit filter, edit other) }
         if step is :merge_old(_) and not batch.is_empty() { has_old_keys = true }
-        filter.merge(if step is :merge_old(_) { old_release.reloaded(other) } else { other })
+        filter.merge(if step is :merge_old(_) { with_unknown_bounds(other) } else { other })
         keys.extend(batch)
       }
       :reload => filter = reloaded(filter)

@@ -1,7 +1,7 @@
 // A filter that chooses its own number of keys has to serve each of its sample widths.
 import random
 import rangefilter { Filter }
-import ./old_release
+import ./fixtures { keys_of_a, with_unknown_bounds }
 
 // Returns keys that are far apart, even for ranges of 2^40.
 fn scattered_keys(count: Size, seed: Int) -> List<Int> {
@@ -21,7 +21,7 @@ fn false_hit_percent(blank: Filter, width: Int) -> F64 {
     filter.add_all(keys)
 
     // If it knew its highest key, the ranges after that one wouldn't reach the scales.
-    filter = old_release.reloaded(filter)
+    filter = with_unknown_bounds(filter)
     for at in 0..4000 / fillings {
       low = keys[at % keys.size] + 1 + rng.below(4 * width)
       hits += Int(filter.query(low, low + width - 1) is not :empty)
@@ -34,7 +34,7 @@ fn false_hit_percent(blank: Filter, width: Int) -> F64 {
 
 test "a large budget serves a rare width, right after each key" {
   var filter = Filter(each(1_000_000_000, 1_000_000), List.filled(99, 1) + [3600])
-  keys = List.filled_by(1000, n => n * 10_000)
+  keys = keys_of_a()
   filter.add_all(keys)
   for key in keys { expect filter.query(key + 1, key + 3600) == :empty }
   expect filter.query(29_000, 31_000) == :possibly_occupied(:matched(30_000))

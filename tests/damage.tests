@@ -1,7 +1,6 @@
-// Loads bytes that aren't as they were saved. The offsets are those of FORMAT.md.
-import crc
+// Loads bytes that aren't as they were saved. The offsets are those of FORMAT.md, for filter A.
 import rangefilter { BadBytes, Filter }
-import ./old_release
+import ./fixtures { filter_a, saved_in_version_1, with_checksum }
 
 const version_at = 8
 const scale_count_at = 12
@@ -14,14 +13,9 @@ const second_shift_at = 48 + 6784 / 8
 const lowest_at = 4096
 const highest_at = 4104
 
-// This is "filter A" of the ticket's cases. Its scales have shifts of 9, 4, 3 and 0.
 fn saved(version: Int) -> List<u8> {
-  var filter = Filter(32_000, [1, 60, 60, 3600], expected_keys: 1000)
-  for n in 0..1000 { filter.add(n * 10_000) }
-  if version == 1 { old_release.save(filter) } else { filter.save() }
+  if version == 1 { saved_in_version_1(filter_a()) } else { filter_a().save() }
 }
-
-fn with_checksum(body: [u8]) -> List<u8> { concat([body, crc.crc32(0, body).le_bytes()]) }
 
 // Overwrites a field of `size` bytes, and makes the checksum right again.
 fn edited(take bytes: List<u8>, at: Size, size: Size, value: Int) -> List<u8> {
@@ -150,7 +144,7 @@ test "whatever gets past the checksum keeps within both budgets" (
   // It's so small that most of its bytes describe it, and few are its bits.
   var filter = Filter(256, [1, 60], expected_keys: 4)
   if each(false, true) { filter.add_all([Int.min_value(), Int.max_value()]) }
-  var body = each(filter.save(), old_release.save(filter))
+  var body = each(filter.save(), saved_in_version_1(filter))
   body.truncate(body.size - 4)
   for (at, byte) in edits.first_items(2) { body[Int(at) % body.size] = byte }
   loaded = Filter.load(with_checksum(body)) catch _ { return }

@@ -1,8 +1,10 @@
-// A filter that's given its expected keys has to divide its bits as it did in earlier releases, or
-// it wouldn't merge with theirs. The checksums come from one of those, so never make them again.
+// A filter that's given its expected keys has to divide its bits as every release has, or it
+// wouldn't merge with theirs. The checksums come from the release that chose its number of keys by
+// the average over the samples, so never make them again.
 import crc
 import random
 import rangefilter { Filter, Search }
+import ./fixtures { filter_a, keys_of_a }
 
 // A saved filter ends with its own checksum, which would make this the same for all of one size.
 fn checksum(before: u32, filter: Filter) -> u32 {
@@ -10,14 +12,10 @@ fn checksum(before: u32, filter: Filter) -> u32 {
   crc.crc32(before, bytes[..bytes.size - 4])
 }
 
-fn keys_of_a() -> List<Int> { List.filled_by(1000, n => n * 10_000) }
-
 test "given its keys, a mix of widths keeps its scales and its probes" {
-  var filter = Filter(32_000, [1, 60, 60, 3600], expected_keys: 1000)
+  filter = filter_a()
   expect filter.scales().map(info => (info.block_width, info.bits))
     == [(512, 6784), (16, 5760), (8, 2816), (1, 16_640)]
-
-  filter.add_all(keys_of_a())
   expect filter.search(20_001, 23_600) == Search { answer: :empty, probes: 49 }
 }
 
@@ -26,7 +24,7 @@ test "given too many keys for a rare width, a filter still gives up on it" {
   var filter = Filter(32_000, widths, expected_keys: 3200)
   expect filter.scales().map(info => info.block_width) == [1]
 
-  // An earlier release saved these same bytes when the expected keys were left out.
+  // That release saved these same bytes when the expected keys were left out.
   expect checksum(0, filter) == 0x4c53_08a9
   filter.add_all(keys_of_a())
   expect checksum(0, filter) == 0xe3f0_0b7e

@@ -1,20 +1,10 @@
 // Saves and loads filters as a user would.
 import codec
 import rangefilter { Filter, ScaleInfo, Search }
+import ./fixtures { blank_a, filter_a, keys_of_a }
 
 const lowest = Int.min_value()
 const highest = Int.max_value()
-
-// This is "filter A" of the ticket's cases, before and after it gets its keys.
-fn blank_a() -> Filter { Filter(32_000, [1, 60, 60, 3600], expected_keys: 1000) }
-
-fn keys_of_a() -> List<Int> { List.filled_by(1000, n => n * 10_000) }
-
-fn filter_a() -> Filter {
-  var filter = blank_a()
-  filter.add_all(keys_of_a())
-  filter
-}
 
 fn one_word_filter() -> Filter {
   var filter = Filter(127, [1], expected_keys: 3)

@@ -1,7 +1,7 @@
 // The files in version_1/ were saved by the first release that could save. Users have such files,
 // so never make these again: if a test here fails, the change would lose their keys.
 import rangefilter { Filter, ScaleInfo, Search }
-import ./old_release
+import ./fixtures { saved_in_version_1, with_unknown_bounds }
 
 const filter_a: [u8] = embed "version_1/filter_a.bin"
 const no_keys: [u8] = embed "version_1/no_keys.bin"
@@ -18,8 +18,8 @@ fn expect_holds_exactly(bytes: [u8], keys: [Int]) {
   // This starts from the saved scales, so that the planner is free to change.
   var rebuilt = loaded.empty_like()
   rebuilt.add_all(keys)
-  expect old_release.reloaded(rebuilt) == loaded
-  expect old_release.save(rebuilt) == bytes
+  expect with_unknown_bounds(rebuilt) == loaded
+  expect saved_in_version_1(rebuilt) == bytes
   expect loaded.save() == bytes
 }
 
