@@ -254,7 +254,7 @@ holds a key. If yours are short, give enough bits that `scales()` ends with a bl
 - That the same keys give the same bytes, however they were ordered, repeated or merged in, unless
   just one filter's `bounds` is `:unknown`.
 - That filters which were saved in versions 1 and 2 still load with all their keys
-  (tests/version_1.tests and tests/version_2.tests), and that a reader in Python gets the same
+  (tests/saved_samples.tests), and that a reader in Python gets the same
   answers from them (test/other_reader.py).
 - That a billion bits save and load in under two seconds each (test/billion_bits.stet), and that a
   scale which claims more bits than are there is refused without taking that memory. Peak memory
