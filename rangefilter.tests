@@ -1,5 +1,6 @@
-import ./tests/fixtures { with_unknown_bounds }
-import ./tests/streams { Placement }
+import ./tests/false_hits { Placement, in_gaps, near }
+import ./tests/fixtures { planned_for, with_unknown_bounds }
+import ./tests/streams
 
 const lowest = Int.min_value()
 const highest = Int.max_value()
@@ -308,20 +309,20 @@ fn evenly_divided(keys: [Int], bits_per_key: Int, width: Int) -> Filter {
 }
 
 test "a plan has under half the false hits of an even division" {
-  scattered = List.filled_by(2000, n => 1000 * n + n * n % 500)
+  singles = List.filled_by(2000, n => 1000 * n + n * n % 500)
   runs = streams.calendar(50_000)
 
   // With 24 bits, both have too few false hits to compare, except right beside a key.
   (keys, bits_per_key, placement) = each(
-    (scattered, 12, Placement.anywhere),
-    (scattered, 24, Placement.right_after),
+    (singles, 12, Placement.anywhere),
+    (singles, 24, Placement.right_after),
     (runs, 16, Placement.anywhere),
     (runs, 24, Placement.right_before),
   )
 
-  starts = streams.empty_starts(keys, 60, placement)
-  planned = streams.hit_percent(streams.filter_of(keys, bits_per_key, [60]), starts, 60)
-  expect planned < streams.hit_percent(evenly_divided(keys, bits_per_key, 60), starts, 60) / 2.0
+  ranges = in_gaps(keys, 60, placement)
+  planned = false_hits.percent(planned_for(keys, bits_per_key, [60]), ranges)
+  expect planned < false_hits.percent(evenly_divided(keys, bits_per_key, 60), ranges) / 2.0
 }
 
 // The forecast is meant to be cautious, so it has more room to be high than low.
@@ -329,22 +330,21 @@ test "the forecast is close to what queries near a key really cost" {
   // Each case needs enough keys for some dozens of false hits, or chance would decide.
   (width, key_count) = each((1, 200_000), (31, 8000), (64, 8000), (1000, 8000))
   bits_per_key = each(10, 16)
-  keys = List.filled_by(key_count, n => (n << 40) + n * n)
-  filter = streams.filter_of(keys, bits_per_key, [width])
+  keys = streams.scattered(key_count)
+  filter = planned_for(keys, bits_per_key, [width])
   var division: forecast.Division = [0; scale.max_shift + 1]
   for shape in filter.shapes() { division[shape.shift] = shape.word_count }
 
-  starts = List.filled_by(keys.size, at => keys[at] + 1 + at * 7919 % (4 * width))
-  probes = starts.sum(low => filter.search(low, low + width - 1).probes)
-  cost =
-    streams.hit_percent(filter, starts, width) / 100.0 + F64(probes) / F64(starts.size) / 8192.0
+  ranges = near(keys, [width])
+  probes = ranges.sum(range => filter.search(range.low, range.high).probes)
+  cost = false_hits.percent(filter, ranges) / 100.0 + F64(probes) / F64(ranges.size) / 8192.0
   expect 0.5 < cost / Workload([width], keys.size).cost(division) < 1.25
 }
 
 test "the forecast for one width is close to how often it really runs out of probes" {
   // A false hit at the coarse scale costs 512 probes, so it takes two to run out.
   width = each(8000, 16_000, 32_000)
-  keys = List.filled_by(6400, n => (n << 40) + n * n)
+  keys = streams.scattered(6400)
   var division: forecast.Division = [0; scale.max_shift + 1], shapes = List<Shape>()
   workload = Workload([width], keys.size)
   for (shift, word_count) in [(9, 800), (0, 4000)] {
@@ -354,8 +354,8 @@ test "the forecast for one width is close to how often it really runs out of pro
 
   var filter = filter_of(shapes)
   filter.add_all(keys)
-  starts = List.filled_by(keys.size, at => keys[at] + 1 + at * 7919 % (4 * width))
-  measured = streams.hit_percent(filter, starts, width) / 100.0
+  ranges = near(keys, [width])
+  measured = false_hits.percent(filter, ranges) / 100.0
   expect 0.5 < measured / workload.worst_false_hit_chance(division) < 1.25
 }
 

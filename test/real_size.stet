@@ -1,7 +1,8 @@
 // Fills filters with a million keys in runs and bursts, by merging two halves. It prints their
 // rates of false hits, and fails if one has grown or a key is missed.
 import rangefilter { Filter }
-import /tests/streams { Placement }
+import /tests/false_hits { in_gaps }
+import /tests/streams
 
 const key_count = 1_000_000
 
@@ -37,9 +38,12 @@ fn check(name: Str, keys: [Int], cases: [Case]) {
     if keys.any(key => filter.query(key, key) is :empty) { panic("an added key was missed") }
 
     width = case.widths[case.widths.size - 1]
-    anywhere = percent(filter, keys, width, :anywhere)
-    touching =
-      max(percent(filter, keys, width, :right_after), percent(filter, keys, width, :right_before))
+    anywhere = false_hits.percent(filter, in_gaps(keys, width, :anywhere))
+    touching = max(
+      false_hits.percent(filter, in_gaps(keys, width, :right_after)),
+      false_hits.percent(filter, in_gaps(keys, width, :right_before)),
+    )
+
     Console.print(
       "{name}, {case.bits_per_key} bits a key, widths {case.widths}: "
         + "{anywhere.to_fixed(2)}% anywhere, {touching.to_fixed(2)}% touching a key"
@@ -55,8 +59,4 @@ fn merged_halves(keys: [Int], case: Case) -> Filter {
   for key in keys[keys.size / 2..] { second.add(key) }
   first.merge(second)
   first
-}
-
-fn percent(filter: Filter, keys: [Int], width: Int, placement: Placement) -> F64 {
-  streams.hit_percent(filter, streams.empty_starts(keys, width, placement), width)
 }

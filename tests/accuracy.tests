@@ -1,81 +1,60 @@
-// Measures false hits as a user would see them. The seeds are fixed, so the counts never vary.
-import random
+// Measures false hits on scattered keys, as a user would see them.
 import rangefilter { Filter }
-import ./fixtures { with_unknown_bounds }
+import ./false_hits { in_gaps, near }
+import ./fixtures { planned_for, with_unknown_bounds }
+import ./streams { day_in_ms }
 
-const key_count = 2000
-const spacing = 1 << 40
-
-// One key falls in the first half of each stretch of `spacing` integers.
-fn some_keys() -> List<Int> {
-  var rng = random.new(1)
-  List.filled_by(key_count, n => (n - key_count / 2) * spacing + rng.below(spacing / 2))
-}
-
-fn filled_filter(bits_per_key: Int, widths: [Int]) -> Filter {
-  var filter = Filter(bits_per_key * key_count, widths, expected_keys: key_count)
-  for key in some_keys() { filter.add(key) }
-  filter
-}
-
-// Queries an empty range that starts at most `reach` after each key.
-fn false_hit_percent(filter: Filter, width: Int, reach: Int) -> F64 {
-  var rng = random.new(2), hits = 0
-  for key in some_keys() {
-    low = key + 1 + rng.below(reach)
-    hits += Int(filter.query(low, low + width - 1) is not :empty)
-  }
-
-  100.0 * F64(hits) / F64(key_count)
-}
+const keys: List<Int> = streams.scattered(2000)
 
 test "24 bits a key rule out 99% of empty ranges of the sample's width, even near a key" {
   width = each(1, 16, 1000, 1_000_000, 1 << 32)
-  expect false_hit_percent(filled_filter(24, [width]), width, 4 * width) < 1.0
+  expect false_hits.percent(planned_for(keys, 24, [width]), near(keys, [width])) < 1.0
 }
 
 test "a filter does far better on its own width than one that was planned for another" {
   (width, other) = each((1, 100_000), (100_000, 1), (1000, 1 << 30), (1 << 30, 1000))
-  expect false_hit_percent(filled_filter(20, [width]), width, 4 * width) < 3.0
-  expect false_hit_percent(filled_filter(20, [other]), width, 4 * width) > 90.0
+  expect false_hits.percent(planned_for(keys, 20, [width]), near(keys, [width])) < 3.0
+  expect false_hits.percent(planned_for(keys, 20, [other]), near(keys, [width])) > 90.0
 }
 
 test "a mix of widths is served by one filter, even right next to a key" {
-  filter = filled_filter(32, [1, 60, 3600])
-  for width in [1, 60, 3600] { expect false_hit_percent(filter, width, 1) < 1.0 }
+  filter = planned_for(keys, 32, [1, 60, 3600])
+  for width in [1, 60, 3600] {
+    expect false_hits.percent(filter, in_gaps(keys, width, :right_after)) < 1.0
+  }
 }
 
 test "widths that are far apart are both served" {
-  filter = filled_filter(32, [1, 1 << 30])
-  for width in [1, 1 << 30] { expect false_hit_percent(filter, width, 4 * width) < 2.0 }
+  filter = planned_for(keys, 32, [1, 1 << 30])
+  for width in [1, 1 << 30] { expect false_hits.percent(filter, near(keys, [width])) < 2.0 }
 }
 
 test "more bits give fewer false hits" {
-  rates = [8, 12, 16, 24].map(bits => false_hit_percent(filled_filter(bits, [1000]), 1000, 4000))
+  ranges = near(keys, [1000])
+  rates = [8, 12, 16, 24].map(bits => false_hits.percent(planned_for(keys, bits, [1000]), ranges))
   expect every at in 1..rates.size { rates[at] < rates[at - 1] / 1.5 }
 }
 
 test "without expected_keys, a large enough budget serves every sample width" {
   widths = [1, 16, 256, 4096, 65_536, 1 << 20]
-  var filter = Filter(50 * key_count, widths)
-  expect filter.expected_keys >= key_count
-  filter.add_all(some_keys())
-  for width in widths { expect false_hit_percent(filter, width, 4 * width) < 2.0 }
+  var filter = Filter(50 * keys.size, widths)
+  expect filter.expected_keys >= keys.size
+  filter.add_all(keys)
+  for width in widths { expect false_hits.percent(filter, near(keys, [width])) < 2.0 }
 }
 
 // The keys are milliseconds, and the questions are about one of them or a whole day.
 test "with enough bits, widths that are far apart are both served beside a key" {
-  day = 86_400_000
-  filter = filled_filter(128, [1, day])
-  expect false_hit_percent(filter, day, 1) < 1.0
-  for key in some_keys() {
-    expect filter.query(key - day + 1, key) is :possibly_occupied(:matched(_))
+  filter = planned_for(keys, 128, [1, day_in_ms])
+  expect false_hits.percent(filter, in_gaps(keys, day_in_ms, :right_after)) < 1.0
+  for key in keys {
+    expect filter.query(key - day_in_ms + 1, key) is :possibly_occupied(:matched(_))
   }
 }
 
 test "with enough bits, a width that's rare among the samples is served too" {
-  filter = filled_filter(128, List.filled(10_000, 1) + [1_000_000])
-  for width in [1, 1_000_000] { expect false_hit_percent(filter, width, 4 * width) < 1.0 }
+  filter = planned_for(keys, 128, List.filled(10_000, 1) + [1_000_000])
+  for width in [1, 1_000_000] { expect false_hits.percent(filter, near(keys, [width])) < 1.0 }
 }
 
 // Its 32 words would each be a scale, nearly all for the commoner width.
@@ -105,15 +84,14 @@ test "with plenty of bits, every sample width is served, and none runs out of pr
 ) {
   samples = [first] + others.first_items(3)
   widths = samples.flat_map(sample => List.filled(1 << sample.copies, sample.width()))
-  var rng = random.new(1), filter = Filter(2048 * count, widths, expected_keys: count)
-  keys = List.filled_by(count, n => ((n - 32) << 57) + rng.below(1 << 55))
-  filter.add_all(keys)
+  few_keys = streams.scattered(count)
+  var filter = planned_for(few_keys, 2048, widths)
 
   // Without its lowest and highest key, the ranges beyond those reach the scales too.
   if each(false, true) { filter = with_unknown_bounds(filter) }
   for sample in samples {
     width = sample.width()
-    for key in keys {
+    for key in few_keys {
       expect filter.query(key + width, key + 2 * width - 1) == :empty
 
       // These end beside the key, end at it, lie around it, start at it and start beside it.

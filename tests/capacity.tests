@@ -1,32 +1,24 @@
 // A filter that chooses its own number of keys has to serve each of its sample widths.
 import random
 import rangefilter { Filter }
+import ./false_hits { near }
 import ./fixtures { keys_of_a, with_unknown_bounds }
+import ./streams
 
-// Returns keys that are far apart, even for ranges of 2^40.
-fn scattered_keys(count: Size, seed: Int) -> List<Int> {
-  var rng = random.new(u64(seed))
-  List.filled_by(count, n => (n << 46) + rng.below(1 << 44))
-}
+// Gives the filter as many scattered keys as it planned for, and measures false hits near them.
+fn percent_when_full(blank: Filter, width: Int) -> F64 {
+  var hits = 0, queries = 0
 
-// Fills the filter, and queries empty ranges that start within four widths after a key.
-// The seeds are fixed, so the counts never vary.
-fn false_hit_percent(blank: Filter, width: Int) -> F64 {
   // A few keys are lucky or unlucky as a whole, so a small filter is filled many times.
-  fillings = 2000.ceil_div(blank.expected_keys)
-  var rng = random.new(2), hits = 0, queries = 0
-  for seed in 0..fillings {
-    keys = scattered_keys(blank.expected_keys, seed)
+  for seed in 0..2000.ceil_div(blank.expected_keys) {
+    keys = streams.scattered(blank.expected_keys, seed)
     var filter = copy blank
     filter.add_all(keys)
 
     // If it knew its highest key, the ranges after that one wouldn't reach the scales.
-    filter = with_unknown_bounds(filter)
-    for at in 0..4000 / fillings {
-      low = keys[at % keys.size] + 1 + rng.below(4 * width)
-      hits += Int(filter.query(low, low + width - 1) is not :empty)
-      queries += 1
-    }
+    ranges = near(keys.first_items(4000), [width, width])
+    hits += false_hits.count(with_unknown_bounds(filter), ranges)
+    queries += ranges.size
   }
 
   100.0 * F64(hits) / F64(queries)
@@ -55,7 +47,7 @@ test "a full filter serves a rare width as well as a common one" {
   samples = each(lopsided_samples)
   filter = Filter(320_000, List.filled(samples.copies, samples.common) + [samples.rare])
   expect filter.expected_keys >= 4000
-  for width in [samples.common, samples.rare] { expect false_hit_percent(filter, width) < 3.0 }
+  for width in [samples.common, samples.rare] { expect percent_when_full(filter, width) < 3.0 }
 }
 
 test "a rare width counts the same, whether it's listed first or last" {
@@ -87,7 +79,7 @@ fn expect_each_served(budget_bits: Int, samples: [Sample]) {
 
   // Planning for hardly any keys would serve them too.
   expect filter.expected_keys >= budget_bits / 320
-  for (width, _) in samples { expect false_hit_percent(filter, width) < 3.0 }
+  for (width, _) in samples { expect percent_when_full(filter, width) < 3.0 }
 }
 
 test "whatever the budget and the samples, a full filter serves each width" {

@@ -14,6 +14,13 @@ pub fn blank_a() -> Filter { Filter(32_000, [1, 60, 60, 3600], expected_keys: 10
 
 pub fn keys_of_a() -> List<Int> { List.filled_by(1000, n => n * 10_000) }
 
+// Returns a filter that's planned for exactly these keys, and holds them.
+pub fn planned_for(keys: [Int], bits_per_key: Int, widths: [Int]) -> Filter {
+  var filter = Filter(bits_per_key * keys.size, widths, expected_keys: keys.size)
+  filter.add_all(keys)
+  filter
+}
+
 pub fn reloaded(filter: Filter) -> Filter { Filter.load(filter.save()) }
 
 // Makes a filter forget its lowest and highest key, so that a query walks the whole of its range.

@@ -1,13 +1,21 @@
-// Keys that come in runs and bursts, and the empty ranges among them. Each list of keys is sorted,
-// and the seeds are fixed, so the counts never vary.
+// Keys to fill filters with. Each list is sorted, and the seeds are fixed, so it never varies.
 import random
-import rangefilter { Filter }
 
-pub const day = 24 * 60
+// A calendar's keys are minutes, and a log's are milliseconds.
+pub const day_in_minutes = 24 * 60
+pub const day_in_ms = day_in_minutes * 60_000
+
+// Returns random keys on both sides of zero, which are nearly as far apart as that many can be.
+// Even 200,000 of them are more than 2^44 apart.
+pub fn scattered(key_count: Size, seed: Int = 1) -> List<Int> {
+  spacing = Int.max_value() / key_count
+  var rng = random.new(u64(seed))
+  List.filled_by(key_count, n => (n - key_count / 2) * spacing + rng.below(spacing / 4))
+}
 
 // Returns the busy minutes of a calendar, whose meetings keep to quarter hours from 8:00 to 18:00.
 pub fn calendar(key_count: Size) -> List<Int> {
-  var rng = random.new(1), minutes = List<Int>(), midnight = 20_000 * day
+  var rng = random.new(1), minutes = List<Int>(), midnight = 20_000 * day_in_minutes
   while minutes.size < key_count {
     var start = midnight + 8 * 60 + 15 * rng.below(8)
     while start < midnight + 18 * 60 {
@@ -16,7 +24,7 @@ pub fn calendar(key_count: Size) -> List<Int> {
       start = end + 15 * rng.below(10)
     }
 
-    midnight += day
+    midnight += day_in_minutes
   }
 
   minutes.truncate(key_count)
@@ -38,41 +46,4 @@ pub fn log(key_count: Size, longest_pause: Int) -> List<Int> {
 
   times.truncate(key_count)
   times
-}
-
-pub fn filter_of(keys: [Int], bits_per_key: Int, widths: [Int]) -> Filter {
-  var filter = Filter(bits_per_key * keys.size, widths, expected_keys: keys.size)
-  filter.add_all(keys)
-  filter
-}
-
-// Where an empty range lies in a gap between two keys.
-pub type Placement = anywhere | right_after | right_before
-
-// Returns the start of one empty range in each gap that has room for it.
-pub fn empty_starts(keys: [Int], width: Int, placement: Placement) -> List<Int> {
-  var rng = random.new(2), starts = List<Int>()
-  for at in 1..keys.size {
-    (first, last) = (keys[at - 1] + 1, keys[at] - width)
-    if first > last { continue }
-    starts.push(match placement {
-      :anywhere => rng.between(first, last)
-      :right_after => first
-      :right_before => last
-    })
-  }
-
-  starts
-}
-
-pub fn hit_percent(filter: Filter, starts: [Int], width: Int) -> F64 {
-  // With fewer ranges, one false hit would be more than a fifth of a percent.
-  require starts.size >= 500
-
-  var hits = 0
-  for low in starts {
-    hits += Int(filter.query(low, low + width - 1) is not :empty)
-  }
-
-  100.0 * F64(hits) / F64(starts.size)
 }
