@@ -33,17 +33,6 @@ test "every word is given to some scale" (words: WordCount, a: Width, b: Width, 
   expect every at in 1..chosen.size { chosen[at - 1].shift > chosen[at].shift }
 }
 
-test "a budget serves fewer keys when the widths are more varied" {
-  single = capacity(1000, [1])
-  mixed = capacity(1000, [1, 60, 3600])
-  every_width = capacity(1000, List.filled_by(63, shift => 1 << shift))
-  expect single == 6400 and single > 2 * mixed and mixed > 2 * every_width and every_width > 400
-}
-
-test "a budget that can serve no key well is planned for one" {
-  expect capacity(1, [1, 1 << 30, 1 << 60]) == 1
-}
-
 test "spare bits fill a long step between scales, and scarce ones don't" {
   widths: List<Width> = [1, 86_400_000]
   expect shapes_for(32, widths).map(shape => shape.shift) == [24, 22, 20, 0]

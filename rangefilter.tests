@@ -266,12 +266,6 @@ test "the smallest budget is one word, and part of a word goes unused" {
     == [ScaleInfo { block_width: 1, bits: 64, hash_count: 7 }]
 }
 
-test "without expected_keys, a filter says how many keys it planned for" {
-  filter = Filter(16_000, [1])
-  expect filter.expected_keys == 1600
-  expect filter == Filter(16_000, [1], expected_keys: 1600)
-}
-
 test "each sample counts, however many there are and wherever it's listed" {
   (singles, wides) = (List.filled(400, 1), List.filled(100, 1 << 30))
   expected_keys: Int? = each(some(2000), none)
@@ -294,7 +288,6 @@ test "filters merge if their samples are the same, even huge ones in another ord
 test "a large filter is planned for all of its keys" {
   filter = Filter(20_000_000, [1], expected_keys: 2_000_000)
   expect filter.scales() == [ScaleInfo { block_width: 1, bits: 20_000_000, hash_count: 7 }]
-  expect Filter(20_000_000, [1]) == filter
 }
 
 // The obvious rival to a plan gives the same bits to each scale that's no wider than the queries.

@@ -35,14 +35,6 @@ test "more bits give fewer false hits" {
   expect every at in 1..rates.size { rates[at] < rates[at - 1] / 1.5 }
 }
 
-test "without expected_keys, a large enough budget serves every sample width" {
-  widths = [1, 16, 256, 4096, 65_536, 1 << 20]
-  var filter = Filter(50 * keys.size, widths)
-  expect filter.expected_keys >= keys.size
-  filter.add_all(keys)
-  for width in widths { expect false_hits.percent(filter, near(keys, [width])) < 2.0 }
-}
-
 // The keys are milliseconds, and the questions are about one of them or a whole day.
 test "with enough bits, widths that are far apart are both served beside a key" {
   filter = planned_for(keys, 128, [1, day_in_ms])

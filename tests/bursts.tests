@@ -2,7 +2,7 @@
 import rangefilter { Filter }
 import ./false_hits { Placement, in_gaps }
 import ./fixtures { planned_for }
-import ./streams { day_in_minutes }
+import ./streams
 
 // These are for the logs, whose keys are milliseconds.
 const second = 1000
@@ -75,14 +75,6 @@ test "a sample width of 1, or more bits, serves the ranges that touch a burst" {
   keys = busy_log()
   expect worst_percent(planned_for(keys, 24, [1, second]), keys, second) < 2.0
   expect worst_percent(planned_for(keys, 32, [second]), keys, second) < 1.0
-}
-
-test "without expected_keys, a calendar that fills the filter gets under 2% of false hits" {
-  widths = [1, 30, 60, day_in_minutes]
-  var filter = Filter(2_000_000, widths)
-  keys = streams.calendar(filter.expected_keys)
-  filter.add_all(keys)
-  for width in [1, 30, 60] { expect worst_percent(filter, keys, width) < 2.0 }
 }
 
 test "keys that tick like a clock get no more false hits than irregular ones" {

@@ -1,9 +1,10 @@
-// A filter that chooses its own number of keys has to serve each of its sample widths.
+// Leaves out the expected keys. The filter then chooses its own number, and has to serve each of
+// its sample widths.
 import random
 import rangefilter { Filter }
-import ./false_hits { near }
+import ./false_hits { Placement, in_gaps, near }
 import ./fixtures { keys_of_a, with_unknown_bounds }
-import ./streams
+import ./streams { day_in_minutes }
 
 // Gives the filter as many scattered keys as it planned for, and measures false hits near them.
 fn percent_when_full(blank: Filter, width: Int) -> F64 {
@@ -22,6 +23,44 @@ fn percent_when_full(blank: Filter, width: Int) -> F64 {
   }
 
   100.0 * F64(hits) / F64(queries)
+}
+
+test "single keys get 10 bits each, just as if that number of keys were given" {
+  budget_bits = each(16_000, 64_000, 320_000, 20_000_000)
+  filter = Filter(budget_bits, [1])
+  expect filter.expected_keys == budget_bits / 10
+  expect filter == Filter(budget_bits, [1], expected_keys: budget_bits / 10)
+}
+
+test "a budget serves fewer keys when the widths are more varied" {
+  single = Filter(64_000, [1]).expected_keys
+  mixed = Filter(64_000, [1, 60, 3600]).expected_keys
+  every_width = Filter(64_000, List.filled_by(63, shift => 1 << shift)).expected_keys
+  expect single > 2 * mixed and mixed > 2 * every_width and every_width > 400
+}
+
+test "a budget that can serve no key well is planned for one" {
+  expect Filter(64, [1, 1 << 30, 1 << 60]).expected_keys == 1
+}
+
+test "a large enough budget serves every sample width" {
+  keys = streams.scattered(2000)
+  widths = [1, 16, 256, 4096, 65_536, 1 << 20]
+  var filter = Filter(50 * keys.size, widths)
+  expect filter.expected_keys >= keys.size
+  filter.add_all(keys)
+  for width in widths { expect false_hits.percent(filter, near(keys, [width])) < 2.0 }
+}
+
+test "a calendar that fills the filter gets under 2% of false hits" {
+  var filter = Filter(2_000_000, [1, 30, 60, day_in_minutes])
+  keys = streams.calendar(filter.expected_keys)
+  filter.add_all(keys)
+  for width in [1, 30, 60] {
+    for placement in Placement.all {
+      expect false_hits.percent(filter, in_gaps(keys, width, placement)) < 2.0
+    }
+  }
 }
 
 test "a large budget serves a rare width, right after each key" {
@@ -57,11 +96,6 @@ test "a rare width counts the same, whether it's listed first or last" {
   last = Filter(320_000, common + [samples.rare])
   expect first.expected_keys == last.expected_keys
   first.merge(last)
-}
-
-test "single keys get 10 bits each, and a budget that serves no key is planned for one" {
-  expect Filter(320_000, [1]).expected_keys == 32_000
-  expect Filter(64, [1, 1 << 30, 1 << 60]).expected_keys == 1
 }
 
 test "a filter that chose its number of keys is the same as one that's given that number" {
