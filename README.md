@@ -259,3 +259,25 @@ holds a key. If yours are short, give enough bits that `scales()` ends with a bl
 - That a billion bits save and load in under two seconds each (test/billion_bits.stet), and that a
   scale which claims more bits than are there is refused without taking that memory. Peak memory
   was only measured by hand. The one in four billion is the usual figure for a 32-bit CRC.
+
+## Where the tests are
+`stet prove` proves the claims, and `stet test --scripts` runs all three kinds of test.
+- **The .tests files at the top** use the package's private parts, such as scales made by hand.
+- **tests/** has those that use it only as a caller can. Its .stet files are helpers for any test:
+  fixtures.stet makes filters, streams.stet makes keys, and false_hits.stet measures false hits.
+- **test/** has scripts, which are whole programs that run at real sizes or on the real clock, or
+  aren't in Stet. They only run with `--scripts`, which looks for a folder of that name.
+
+| To find the tests of | Look in |
+|-|-|
+| Answers and probe counts | rangefilter.tests |
+| Adding in batches, merging and `empty_like` | merging.tests |
+| The lowest and highest key | tests/bounds.tests |
+| A new filter's arguments, and their refusals | tests/making.tests |
+| Dividing the bits | plan.tests and forecast.tests, and tests/given_keys.tests, which pins the result |
+| Leaving out the expected keys | tests/capacity.tests and test/planning_time.stet |
+| False hits | tests/accuracy.tests, tests/bursts.tests and test/real_size.stet |
+| This page's advice on budgets | tests/advice.tests |
+| The hash | scale.tests |
+| Saving and loading | tests/saving.tests, tests/damage.tests and test/billion_bits.stet |
+| Bytes that users already have | tests/saved_samples.tests and test/other_reader.py |

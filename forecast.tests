@@ -1,4 +1,9 @@
 import random
+import ./rangefilter { with_shapes }
+import ./scale { Shape }
+import ./tests/false_hits { near }
+import ./tests/fixtures { planned_for }
+import ./tests/streams
 
 // With 64 keys, a scale's words are also its bits per key.
 fn division_of(scales: [(Shift, Size)]) -> Division {
@@ -65,4 +70,40 @@ test "the order of the samples makes no difference at all" (shift: Shift, count:
   listed = Workload(widths, 64)
   rng.shuffle(edit widths)
   expect Workload(widths, 64) == listed
+}
+
+// The forecast is meant to be cautious, so it has more room to be high than low.
+test "the forecast is close to what queries near a key really cost" {
+  // Each case needs enough keys for some dozens of false hits, or chance would decide.
+  (width, key_count) = each((1, 200_000), (31, 8000), (64, 8000), (1000, 8000))
+  bits_per_key = each(10, 16)
+  keys = streams.scattered(key_count)
+  filter = planned_for(keys, bits_per_key, [width])
+  var division: Division = [0; max_shift + 1]
+  for info in filter.scales() {
+    division[info.block_width.bit_width() - 1] = info.bits / word_bits
+  }
+
+  ranges = near(keys, [width])
+  probes = ranges.sum(range => filter.search(range.low, range.high).probes)
+  cost = false_hits.percent(filter, ranges) / 100.0 + F64(probes) / F64(ranges.size) / 8192.0
+  expect 0.5 < cost / Workload([width], keys.size).cost(division) < 1.25
+}
+
+test "the forecast for one width is close to how often it really runs out of probes" {
+  // A false hit at the coarse scale costs 512 probes, so it takes two to run out.
+  width = each(8000, 16_000, 32_000)
+  keys = streams.scattered(6400)
+  var division: Division = [0; max_shift + 1], shapes = List<Shape>()
+  workload = Workload([width], keys.size)
+  for (shift, word_count) in [(9, 800), (0, 4000)] {
+    division[shift] = word_count
+    shapes.push(Shape { shift, word_count, hash_count: workload.hash_count(word_count) })
+  }
+
+  var filter = with_shapes(shapes)
+  filter.add_all(keys)
+  ranges = near(keys, [width])
+  measured = false_hits.percent(filter, ranges) / 100.0
+  expect 0.5 < measured / workload.worst_false_hit_chance(division) < 1.25
 }

@@ -1,4 +1,10 @@
+// Checks how the planner divides the bits. tests/capacity.tests has its choice of the number of
+// keys.
 import ./forecast { Width }
+import ./rangefilter { Filter, with_shapes }
+import ./tests/false_hits { Placement, in_gaps }
+import ./tests/fixtures { planned_for }
+import ./tests/streams
 
 // With 64,000 keys, each bit per key is 1,000 words.
 fn shapes_for(bits_per_key: Int, widths: [Width]) -> List<Shape> {
@@ -40,4 +46,36 @@ test "spare bits fill a long step between scales, and scarce ones don't" {
   // Here a bridge would cost a little more than the 0.05% of false hits that it's allowed.
   expect shapes_for(64, widths).map(shape => shape.shift) == [25, 22, 19, 14, 0]
   expect shapes_for(128, widths).map(shape => shape.shift) == [25, 21, 14, 7, 0]
+}
+
+// The obvious rival to a plan gives the same bits to each scale that's no wider than the queries.
+fn evenly_divided(keys: [Int], bits_per_key: Int, width: Int) -> Filter {
+  count = width.bit_width()
+  word_count = bits_per_key * keys.size / scale.word_bits / count
+  hash_count = Workload([width], keys.size).hash_count(word_count)
+  var filter = with_shapes(List.filled_by(count, at => Shape {
+    shift: count - 1 - at,
+    word_count,
+    hash_count,
+  }))
+
+  filter.add_all(keys)
+  filter
+}
+
+test "a plan has under half the false hits of an even division" {
+  singles = List.filled_by(2000, n => 1000 * n + n * n % 500)
+  runs = streams.calendar(50_000)
+
+  // With 24 bits, both have too few false hits to compare, except right beside a key.
+  (keys, bits_per_key, placement) = each(
+    (singles, 12, Placement.anywhere),
+    (singles, 24, Placement.right_after),
+    (runs, 16, Placement.anywhere),
+    (runs, 24, Placement.right_before),
+  )
+
+  ranges = in_gaps(keys, 60, placement)
+  planned = false_hits.percent(planned_for(keys, bits_per_key, [60]), ranges)
+  expect planned < false_hits.percent(evenly_divided(keys, bits_per_key, 60), ranges) / 2.0
 }

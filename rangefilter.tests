@@ -1,11 +1,12 @@
-import ./tests/false_hits { Placement, in_gaps, near }
-import ./tests/fixtures { planned_for, with_unknown_bounds }
-import ./tests/streams
+// Checks queries on scales that are made by hand, and compares them with plain versions.
+// Other tests at this level import its `pub` helpers.
+import ./tests/fixtures { with_unknown_bounds }
 
 const lowest = Int.min_value()
 const highest = Int.max_value()
 
-fn filter_of(shapes: [Shape]) -> Filter {
+// Returns an empty filter with exactly these scales, whatever the planner would choose.
+pub fn with_shapes(shapes: [Shape]) -> Filter {
   require shapes.size >= 1, every at in 1..shapes.size { shapes[at - 1].shift > shapes[at].shift }
 
   Filter.of_shapes(shapes, shapes.sum(shape => shape.word_count) * word_bits, expected_keys: 1)
@@ -14,9 +15,23 @@ fn filter_of(shapes: [Shape]) -> Filter {
 // Its scales are so large that a few keys leave no false hits. It doesn't know its lowest and
 // highest key, so a query walks the whole of its range.
 fn roomy_filter(shifts: [scale.Shift], keys: [Int]) -> Filter {
-  var filter = filter_of(shifts.map(shift => Shape { shift, word_count: 256, hash_count: 4 }))
+  var filter = with_shapes(shifts.map(shift => Shape { shift, word_count: 256, hash_count: 4 }))
   for key in keys { filter.add(key) }
   with_unknown_bounds(filter)
+}
+
+// Its scales are so small that false hits are common. Bit n of `shifts` asks for a shift of n.
+pub fn cramped_filter(shifts: u8, keys: [Int]) -> Filter {
+  var shapes = List<Shape>()
+  for shift in reverse 0..8 {
+    if (shifts >> shift) & 1 == 1 or shifts == 0 {
+      shapes.push(Shape { shift, word_count: 1, hash_count: 1 + shift % 3 })
+    }
+  }
+
+  var filter = with_shapes(shapes)
+  for key in keys { filter.add(key) }
+  filter
 }
 
 test "a range is empty unless it holds a key, and both ends count" {
@@ -76,20 +91,6 @@ test "the lowest and highest integers are keys like any other" {
 
 test "a range whose ends are swapped is refused" {
   expect roomy_filter([0], [5]).query(9, 1) fails ReversedRange { low: 9, high: 1 }
-}
-
-// Its scales are so small that false hits are common. Bit n of `shifts` asks for a shift of n.
-fn cramped_filter(shifts: u8, keys: [Int]) -> Filter {
-  var shapes = List<Shape>()
-  for shift in reverse 0..8 {
-    if (shifts >> shift) & 1 == 1 or shifts == 0 {
-      shapes.push(Shape { shift, word_count: 1, hash_count: 1 + shift % 3 })
-    }
-  }
-
-  var filter = filter_of(shapes)
-  for key in keys { filter.add(key) }
-  filter
 }
 
 // The part of a range from the lowest key to the highest. It ends before it starts if there's none.
@@ -176,200 +177,4 @@ test "a query can be carried on from where it ran out" (shifts: u8, offsets: [i8
 
   (start, end) = plain_cut(keys, low, high)
   expect answer == plain_query(filter, start, end)
-}
-
-test "adding keys together is the same as adding each" (shifts: u8, first: [Int], later: [i8]) {
-  keys = later.map(key => Int(key))
-  var filter = cramped_filter(shifts, first)
-  filter.add_all(keys)
-  expect filter == cramped_filter(shifts, first + keys)
-}
-
-test "merging gives the filter that adding all the keys would" (shifts: u8, a: [Int], b: [Int]) {
-  var merged = cramped_filter(shifts, a)
-  merged.merge(cramped_filter(shifts, b))
-  expect merged == cramped_filter(shifts, a + b)
-  for key in a + b {
-    expect merged.query(key, key) == :possibly_occupied(:matched(key))
-  }
-}
-
-test "a merge with different scales is refused, and changes nothing" {
-  coarse = Shape { shift: 4, word_count: 2, hash_count: 1 }
-  fine = Shape { shift: 0, word_count: 2, hash_count: 3 }
-  var other = filter_of(
-    each(
-      List.filled(1, coarse),
-      [coarse, Shape { ..fine, shift: 1 }],
-      [coarse, Shape { ..fine, word_count: 3 }],
-      [coarse, Shape { ..fine, hash_count: 2 }],
-    )
-  )
-
-  other.add(500)
-  var filter = filter_of([coarse, fine])
-  filter.add(7)
-  before = filter
-  expect filter.merge(other) fails DifferentScales {}
-  expect filter == before
-}
-
-test "filters made from other arguments merge if their scales agree, and keep their own figures" {
-  var filter = Filter(640, [1], expected_keys: 64), other = Filter(700, [1, 1], expected_keys: 65)
-  other.add(5)
-  filter.merge(other)
-  expect filter.query(5, 5) == :possibly_occupied(:matched(5))
-  expect filter.budget_bits == 640 and filter.expected_keys == 64
-}
-
-test "an empty filter like another has its figures and scales, and none of its keys" {
-  var filter = Filter(1000, [1, 60], expected_keys: 20)
-  filter.add(5)
-  expect filter.empty_like() == Filter(1000, [1, 60], expected_keys: 20)
-}
-
-test "an empty filter like another merges with it, whatever its scales" (
-  shifts: u8,
-  a: [Int],
-  b: [Int],
-) {
-  var filter = cramped_filter(shifts, a)
-  var other = filter.empty_like()
-  expect other == cramped_filter(shifts, [])
-  other.add_all(b)
-  filter.merge(other)
-  expect filter == cramped_filter(shifts, a + b)
-}
-
-test "a filter that can't be planned is refused, with the reason" {
-  expect Filter(63, [1]) fails :budget_out_of_range(63)
-  expect Filter(-1, [1]) fails :budget_out_of_range(-1)
-  expect Filter(highest, [1]) fails :budget_out_of_range(highest)
-  expect Filter(64, []) fails :no_widths
-  expect Filter(64, [5, 0, 7]) fails :width_below_one(0)
-  expect Filter(64, [1], expected_keys: 0) fails :keys_below_one(0)
-  expect Filter(64, [1], expected_keys: -3) fails :keys_below_one(-3)
-}
-
-test "each failure has a message" {
-  expect "{BadPlan.budget_out_of_range(63)}"
-    == "the budget must be from 64 to 18014398509481984 bits, but it's 63"
-  expect "{BadPlan.no_widths}" == "at least one sample width is needed"
-  expect "{BadPlan.width_below_one(0)}" == "a sample width must be at least 1, but one is 0"
-  expect "{BadPlan.keys_below_one(0)}" == "expected_keys must be at least 1, but it's 0"
-  expect "{ReversedRange { low: 9, high: 1 }}" == "the range from 9 to 1 ends before it starts"
-  expect "{DifferentScales {}}" == "filters with different scales can't be merged"
-}
-
-test "the smallest budget is one word, and part of a word goes unused" {
-  expect Filter(each(64, 127), [1], expected_keys: 6).scales()
-    == [ScaleInfo { block_width: 1, bits: 64, hash_count: 7 }]
-}
-
-test "each sample counts, however many there are and wherever it's listed" {
-  (singles, wides) = (List.filled(400, 1), List.filled(100, 1 << 30))
-  expected_keys: Int? = each(some(2000), none)
-  planned = Filter(48_000, [1, 1, 1, 1, 1 << 30], expected_keys)
-  expect Filter(48_000, singles + wides, expected_keys) == planned
-  expect Filter(48_000, wides + singles, expected_keys) == planned
-  expect Filter(48_000, [1, 1 << 30], expected_keys).scales() != planned.scales()
-}
-
-test "filters merge if their samples are the same, even huge ones in another order" {
-  year_in_nanoseconds = 365 * 86_400 * 1_000_000_000
-  widths = List.filled_by(3, n => year_in_nanoseconds + n * 1_000_000_007)
-  var filter = Filter(204_800, widths, expected_keys: 100)
-  var other = Filter(204_800, widths.reversed(), expected_keys: 100)
-  other.add(5)
-  filter.merge(other)
-  expect filter.query(5, 5) == :possibly_occupied(:matched(5))
-}
-
-test "a large filter is planned for all of its keys" {
-  filter = Filter(20_000_000, [1], expected_keys: 2_000_000)
-  expect filter.scales() == [ScaleInfo { block_width: 1, bits: 20_000_000, hash_count: 7 }]
-}
-
-// The obvious rival to a plan gives the same bits to each scale that's no wider than the queries.
-fn evenly_divided(keys: [Int], bits_per_key: Int, width: Int) -> Filter {
-  count = width.bit_width()
-  word_count = bits_per_key * keys.size / word_bits / count
-  hash_count = Workload([width], keys.size).hash_count(word_count)
-  var filter =
-    filter_of(List.filled_by(count, at => Shape { shift: count - 1 - at, word_count, hash_count }))
-  filter.add_all(keys)
-  filter
-}
-
-test "a plan has under half the false hits of an even division" {
-  singles = List.filled_by(2000, n => 1000 * n + n * n % 500)
-  runs = streams.calendar(50_000)
-
-  // With 24 bits, both have too few false hits to compare, except right beside a key.
-  (keys, bits_per_key, placement) = each(
-    (singles, 12, Placement.anywhere),
-    (singles, 24, Placement.right_after),
-    (runs, 16, Placement.anywhere),
-    (runs, 24, Placement.right_before),
-  )
-
-  ranges = in_gaps(keys, 60, placement)
-  planned = false_hits.percent(planned_for(keys, bits_per_key, [60]), ranges)
-  expect planned < false_hits.percent(evenly_divided(keys, bits_per_key, 60), ranges) / 2.0
-}
-
-// The forecast is meant to be cautious, so it has more room to be high than low.
-test "the forecast is close to what queries near a key really cost" {
-  // Each case needs enough keys for some dozens of false hits, or chance would decide.
-  (width, key_count) = each((1, 200_000), (31, 8000), (64, 8000), (1000, 8000))
-  bits_per_key = each(10, 16)
-  keys = streams.scattered(key_count)
-  filter = planned_for(keys, bits_per_key, [width])
-  var division: forecast.Division = [0; scale.max_shift + 1]
-  for shape in filter.shapes() { division[shape.shift] = shape.word_count }
-
-  ranges = near(keys, [width])
-  probes = ranges.sum(range => filter.search(range.low, range.high).probes)
-  cost = false_hits.percent(filter, ranges) / 100.0 + F64(probes) / F64(ranges.size) / 8192.0
-  expect 0.5 < cost / Workload([width], keys.size).cost(division) < 1.25
-}
-
-test "the forecast for one width is close to how often it really runs out of probes" {
-  // A false hit at the coarse scale costs 512 probes, so it takes two to run out.
-  width = each(8000, 16_000, 32_000)
-  keys = streams.scattered(6400)
-  var division: forecast.Division = [0; scale.max_shift + 1], shapes = List<Shape>()
-  workload = Workload([width], keys.size)
-  for (shift, word_count) in [(9, 800), (0, 4000)] {
-    division[shift] = word_count
-    shapes.push(Shape { shift, word_count, hash_count: workload.hash_count(word_count) })
-  }
-
-  var filter = filter_of(shapes)
-  filter.add_all(keys)
-  ranges = near(keys, [width])
-  measured = false_hits.percent(filter, ranges) / 100.0
-  expect 0.5 < measured / workload.worst_false_hit_chance(division) < 1.25
-}
-
-test "filters made alike keep their budget, and merge with no key lost" (
-  extra_bits: u16,
-  width: Width,
-  expected_keys: Width?,
-  keys: [Int],
-  reach: u32,
-) {
-  budget_bits = 64 + Int(extra_bits)
-  var left = Filter(budget_bits, [1, width], expected_keys)
-  var right = Filter(budget_bits, [width, 1], expected_keys)
-  for at, key in keys {
-    if at % 2 == 0 { left.add(key) } else { right.add(key) }
-  }
-
-  left.merge(right)
-  expect budget_bits - 64 < left.scales().sum(info => info.bits) <= budget_bits
-  for key in keys {
-    expect left.query(key, key) == :possibly_occupied(:matched(key))
-    expect left.query(key.saturating_sub(reach), key.saturating_add(reach)) != :empty
-  }
 }
