@@ -2,6 +2,7 @@
 import ./forecast { Width }
 import ./rangefilter { DifferentScales, Filter, cramped_filter, with_shapes }
 import ./scale { Shape }
+import ./tests/fixtures { filter_a }
 
 test "adding keys together is the same as adding each" (shifts: u8, first: [Int], later: [i8]) {
   keys = later.map(key => Int(key))
@@ -17,6 +18,13 @@ test "merging gives the filter that adding all the keys would" (shifts: u8, a: [
   for key in a + b {
     expect merged.query(key, key) == :possibly_occupied(:matched(key))
   }
+}
+
+test "a filter that's merged with a copy of itself saves the same bytes as before" {
+  var filter = filter_a()
+  before = filter.save()
+  filter.merge(filter_a())
+  expect before.size == 4116 and filter.save() == before
 }
 
 test "a merge with different scales is refused, and changes nothing" {

@@ -1,6 +1,6 @@
-// Checks queries on scales that are made by hand, and compares them with plain versions.
+// Checks queries, mostly on scales made by hand, and compares them with plain versions.
 // Other tests at this level import its `pub` helpers.
-import ./tests/fixtures { with_unknown_bounds }
+import ./tests/fixtures { filter_a, with_unknown_bounds }
 
 const lowest = Int.min_value()
 const highest = Int.max_value()
@@ -75,6 +75,20 @@ test "a query gets exactly the probes that it's allowed" {
     expect filter.query(0, end - 1, allowed) == :empty
     expect filter.query(0, end, allowed) == :possibly_occupied(:out_of_probes(end))
   }
+}
+
+test "the largest Size is as good as no limit on probes" {
+  var filter = Filter(32_000, [1], expected_keys: 1000)
+  filter.add_all([0, 1_000_000])
+  expect filter.search(1, 999_999, Size.largest()) == Search { answer: :empty, probes: 999_999 }
+  expect filter.query(1, 999_999) == :possibly_occupied(:out_of_probes(1025))
+}
+
+test "with fewer probes than scales, a query can run out where it began" {
+  filter = filter_a()
+  expect filter.scales().size == 4
+  expect filter.query(30_000, 31_000, max_probes: 3) == :possibly_occupied(:out_of_probes(30_000))
+  expect filter.query(30_000, 31_000, max_probes: 4) == :possibly_occupied(:matched(30_000))
 }
 
 test "the lowest and highest integers are keys like any other" {

@@ -43,6 +43,25 @@ test "a budget that can serve no key well is planned for one" {
   expect Filter(64, [1, 1 << 30, 1 << 60]).expected_keys == 1
 }
 
+test "these samples give exactly these plans" {
+  expect_plan(List.filled(99, 1) + [3600], 10_485, [(256, 99_968), (1, 220_032)])
+  expect_plan(List.filled(10_000, 1) + [500], 13_107, [(1, 320_000)])
+  expect_plan(List.filled(10_000, 1) + [1_000_000], 5368, [
+    (32_768, 64_448),
+    (1024, 64_448),
+    (32, 64_448),
+    (1, 126_656),
+  ])
+  expect_plan([1000], 16_384, [(128, 70_016), (32, 89_984), (8, 160_000)])
+}
+
+// Each scale is given as its block width and its bits.
+fn expect_plan(widths: [Int], key_count: Int, scales: [(Int, Int)]) {
+  filter = Filter(320_000, widths)
+  expect filter.expected_keys == key_count
+  expect filter.scales().map(info => (info.block_width, Int(info.bits))) == scales
+}
+
 test "a large enough budget serves every sample width" {
   keys = streams.scattered(2000)
   widths = [1, 16, 256, 4096, 65_536, 1 << 20]

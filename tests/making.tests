@@ -1,5 +1,6 @@
 // Checks what a new filter makes of its arguments, and which ones it refuses.
 import rangefilter { BadPlan, DifferentScales, Filter, ReversedRange, ScaleInfo }
+import ./fixtures { blank_a, filter_a }
 
 test "a filter that can't be planned is refused, with the reason" {
   expect Filter(63, [1]) fails :budget_out_of_range(63)
@@ -9,6 +10,12 @@ test "a filter that can't be planned is refused, with the reason" {
   expect Filter(64, [5, 0, 7]) fails :width_below_one(0)
   expect Filter(64, [1], expected_keys: 0) fails :keys_below_one(0)
   expect Filter(64, [1], expected_keys: -3) fails :keys_below_one(-3)
+}
+
+test "of several wrong arguments, the budget is reported first, then the widths, then the keys" {
+  expect Filter(63, [], expected_keys: 0) fails :budget_out_of_range(63)
+  expect Filter(64, [], expected_keys: 0) fails :no_widths
+  expect Filter(64, [5, 0, -2], expected_keys: 0) fails :width_below_one(0)
 }
 
 test "each failure has a message" {
@@ -38,4 +45,16 @@ test "each sample counts, however many there are and wherever it's listed" {
 test "a large filter is planned for all of its keys" {
   filter = Filter(20_000_000, [1], expected_keys: 2_000_000)
   expect filter.scales() == [ScaleInfo { block_width: 1, bits: 20_000_000, hash_count: 7 }]
+}
+
+test "a hundred times the expected keys leave the plan as it was, and none is lost" {
+  keys = List.filled_by(100_000, n => n * 10_000)
+  var filter = blank_a()
+  filter.add_all(keys)
+  expect filter.scales() == filter_a().scales() and filter.expected_keys == 1000
+  expect filter.save().size == 4116
+  expect filter.bounds == :exact(0, 999_990_000)
+  for key in keys {
+    expect filter.query(key, key) == :possibly_occupied(:matched(key))
+  }
 }
