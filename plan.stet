@@ -1,6 +1,11 @@
 // Divides a budget of words among the scales. It starts with all of them in one scale, and moves
 // ever smaller parcels from scale to scale for as long as the forecast improves. Then it spends any
-// spare bits on bridges, which are scales that fill the long steps between the others.
+// spare bits on bridges, which are scales that fill the long steps between the others. If the
+// caller leaves out the expected keys, `capacity` chooses their number first.
+//
+// tests/given_keys.tests pins the division to the byte, so that filters from different releases
+// merge. Only `capacity` and its three numbers can be tuned without moving it, and
+// tests/capacity.tests pins some of their choices too.
 
 import ./forecast { Division, Width, Workload }
 import ./scale { Shape, Shift, WordCount, max_shift, max_words }
@@ -10,9 +15,6 @@ const max_parcels = 256
 
 // How many parcels of one size may be moved. This only ends a long run of tiny gains.
 const max_moves = 256
-
-// A budget is said to serve its keys well if no sample width is forecast more false hits than this.
-const acceptable_false_hits = 0.02
 
 // Bridges are needed if a walk down to a key could take all of a query's probes. They then cut it
 // to under half of them, which leaves the rest for their own false hits.
@@ -27,6 +29,15 @@ const bridge_share = 32
 // Bits count as spare if each bridge adds no more than 0.05% of false hits to the forecast.
 const bridge_cost = 0.0005
 
+// A budget is said to serve its keys well if no sample width is forecast more false hits than this.
+const acceptable_false_hits = 0.02
+
+// No filter of this kind gets to that rate with fewer bits a key, so `capacity` starts here.
+const fewest_bits_per_key = 8
+
+// Each number of keys that `capacity` tries is this percentage of the one before.
+const keys_kept_percent = 80
+
 // Returns about the most keys that the budget can serve well, or 1 if it can't serve any well.
 // A fixed number of bits per key wouldn't do, since a wide mix of widths needs ten times as many as
 // single keys do, and a plan with too few gives up on some of the widths.
@@ -36,14 +47,13 @@ pub fn capacity(word_count: WordCount, widths: [Width]) -> Int {
 
   samples = Workload(widths, key_count: 1)
 
-  // No filter of this kind gets to 2% with fewer than 8 bits a key. From there it has to go step by
-  // step, since a division for fewer keys can serve a width worse.
-  var key_count = word_count * scale.word_bits / 8
+  // It has to go step by step, since a division for fewer keys can serve a width worse.
+  var key_count = word_count * scale.word_bits / fewest_bits_per_key
   while key_count > 1 {
     workload = samples.with_keys(key_count)
     division = divide(word_count, workload)
     if workload.worst_false_hit_chance(division) <= acceptable_false_hits { break }
-    key_count = key_count * 4 / 5
+    key_count = key_count * keys_kept_percent / 100
   }
 
   key_count
