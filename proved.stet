@@ -120,16 +120,17 @@ fn is_refused(bytes: [u8]) -> Bool {
 }
 
 // A probe looks at the bits that FORMAT.md names, in a scale of any size. Samples can't show that.
-pub proof fn probes_follow_version_1(layer: Scale, key: Int) {
-  claim layer.has(key) == every round in 0..layer.shape.hash_count {
-    hash = version_1_hash(key, layer.shape.shift, round)
-    word = layer.words[Int(hash.mul_high(u64(layer.words.size)))]
+pub proof fn probes_follow_format(scale: Scale, key: Int) {
+  claim scale.has(key) == every round in 0..scale.shape.hash_count {
+    hash = format_hash(key, scale.shape.shift, round)
+    word = scale.words[Int(hash.mul_high(u64(scale.words.size)))]
     word & (u64(1) << Int(hash & 63)) != 0
   }
 }
 
-// This repeats the package's hash on purpose. Saved filters depend on it, so it must never change.
-spec fn version_1_hash(key: Int, shift: scale.Shift, round: Int) -> u64 {
+// This repeats the package's hash on purpose. Saved filters of both versions depend on it, so it
+// must never change.
+spec fn format_hash(key: Int, shift: scale.Shift, round: Int) -> u64 {
   var x = u64.wrap(key >> shift) *% 0x9e37_79b9_7f4a_7c15
     +% u64.wrap(16 * shift + round + 1) *% 0xd1b5_4a32_d192_ed03
   x = (x ^ (x >> 30)) *% 0xbf58_476d_1ce4_e5b9

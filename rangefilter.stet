@@ -69,8 +69,8 @@ DifferentScales is Shown {
 }
 
 pub type Filter {
-  // The scales, from the coarsest to the finest.
-  layers: List<Scale>,
+  // From the coarsest to the finest. Callers get a description of them from `scales()`.
+  scales: List<Scale>,
   pub readonly budget_bits: Size,
   // How many keys the bits were divided for.
   pub readonly expected_keys: Int,
@@ -93,9 +93,9 @@ pub type Filter {
     :exact(lowest, highest) => lowest <= highest and @passes(lowest) and @passes(highest)
     :unknown => not @is_blank()
   }
-  claim @layers.size >= 1
-  claim every finer in 0..@layers.size {
-    every coarser in 0..finer { @layers[coarser].shape.shift > @layers[finer].shape.shift }
+  claim @scales.size >= 1
+  claim every finer in 0..@scales.size {
+    every coarser in 0..finer { @scales[coarser].shape.shift > @scales[finer].shape.shift }
   }
 
 // Makes an empty filter, and divides `budget_bits` among its scales to suit queries like the
@@ -146,7 +146,7 @@ fn Filter.of_shapes(shapes: [Shape], budget_bits: Size, expected_keys: Int) -> F
     and result.bounds == :no_keys
     and every key: Int { not result.passes(key) }
 
-  Filter { layers: shapes.map(shape => Scale(shape)), budget_bits, expected_keys, bounds: :no_keys }
+  Filter { scales: shapes.map(shape => Scale(shape)), budget_bits, expected_keys, bounds: :no_keys }
 }
 
 // Makes a filter with the same budget, expected keys and scales as this one, and no keys. The two
@@ -164,17 +164,17 @@ pub fn Filter.empty_like(self) -> Filter {
 // Says how the budget was divided, from the coarsest scale to the finest.
 pub fn Filter.scales(self) -> List<ScaleInfo> {
   claim result.sum(info => info.bits) == @stored_bits() <= @budget_bits
-  claim result.size == @layers.size and every at, info in result {
-    shape = @layers[at].shape
+  claim result.size == @scales.size and every at, info in result {
+    shape = @scales[at].shape
     info.block_width == 1 << shape.shift
       and info.bits == shape.word_count * 64
       and info.hash_count == shape.hash_count
   }
 
-  @layers.map(layer => ScaleInfo {
-    block_width: 1 << layer.shape.shift,
-    bits: layer.words.size * word_bits,
-    hash_count: layer.shape.hash_count,
+  @scales.map(scale => ScaleInfo {
+    block_width: 1 << scale.shape.shift,
+    bits: scale.words.size * word_bits,
+    hash_count: scale.shape.hash_count,
   })
 }
 
@@ -182,7 +182,7 @@ pub fn Filter.add(edit self, key: Int) {
   claim @admits(key) and @gained_only(old self, [key])
   claim @bounds_follow(old self, [key])
 
-  for edit layer in @layers { layer.add(key) }
+  for edit scale in @scales { scale.add(key) }
   @bounds = @bounds.joined(:exact(key, key))
 }
 
@@ -192,7 +192,7 @@ pub fn Filter.add_all(edit self, keys: [Int]) {
   claim @gained_only(old self, keys)
   claim @bounds_follow(old self, keys)
 
-  for edit layer in @layers { layer.add_all(keys) }
+  for edit scale in @scales { scale.add_all(keys) }
   @bounds = @bounds.joined(Bounds.of(keys))
 }
 
@@ -217,11 +217,11 @@ pub fn Filter.merge(edit self, other: Filter) fails DifferentScales {
   claim if succeeds and other.bounds is :unknown { @bounds is :unknown }
 
   if @shapes() != other.shapes() { fail DifferentScales {} }
-  for at in 0..@layers.size { @layers[at].merge(other.layers[at]) }
+  for at in 0..@scales.size { @scales[at].merge(other.scales[at]) }
   @bounds = @bounds.joined(other.bounds)
 }
 
-fn Filter.shapes(self) -> List<Shape> { @layers.map(layer => layer.shape) }
+fn Filter.shapes(self) -> List<Shape> { @scales.map(scale => scale.shape) }
 
 // Says whether any added key may lie from `low` to `high`, both included. A probe is one lookup of
 // one block at one scale. None is spent on keys below the lowest or above the highest, unless
@@ -268,14 +268,14 @@ pub fn Filter.search(self, low: Int, high: Int, max_probes: Size = default_max_p
 
   // It can't stall: a probe for each scale gets it past a key, so a query that runs out can resume.
   claim if succeeds and result.answer is :possibly_occupied(:out_of_probes(key)) {
-    max_probes < (key - low + 1) * @layers.size
+    max_probes < (key - low + 1) * @scales.size
   }
 
   // No block is probed twice.
-  claim before Scale.has(layer, key) {
-    every Scale.has(earlier_layer, earlier_key) returned _ {
-      earlier_layer.shape.shift != layer.shape.shift
-        or earlier_layer.shape.block_end(earlier_key) < key
+  claim before Scale.has(scale, key) {
+    every Scale.has(earlier_scale, earlier_key) returned _ {
+      earlier_scale.shape.shift != scale.shape.shift
+        or earlier_scale.shape.block_end(earlier_key) < key
     }
   }
 
@@ -287,46 +287,46 @@ pub fn Filter.search(self, low: Int, high: Int, max_probes: Size = default_max_p
   // This walks the aligned blocks that overlap that part, depth first and from left to right.
   var at = start, depth = 0
   for spent in 0..max_probes {
-    invariant start <= at <= end and 0 <= depth < @layers.size
-    invariant spent <= (at - start) * @layers.size + depth
+    invariant start <= at <= end and 0 <= depth < @scales.size
+    invariant spent <= (at - start) * @scales.size + depth
 
     // `at` is the first key that isn't ruled out.
     invariant every key in low..at { not @admits(key) }
 
     // It has passed the scales that come before `depth`.
-    invariant every coarser in 0..depth { @layers[coarser].holds(at) }
+    invariant every coarser in 0..depth { @scales[coarser].holds(at) }
 
     // Each block that was probed is either coarser than this one, or lies wholly behind it.
-    invariant every Scale.has(layer, key) returned _ {
+    invariant every Scale.has(scale, key) returned _ {
       key <= at
-        and (layer.shape.shift > @layers[depth].shape.shift or layer.shape.block_end(key) < at)
+        and (scale.shape.shift > @scales[depth].shape.shift or scale.shape.block_end(key) < at)
     }
 
-    if @layers[depth].has(at) {
+    if @scales[depth].has(at) {
       depth += 1
-      if depth == @layers.size {
+      if depth == @scales.size {
         return Search { answer: :possibly_occupied(:matched(at)), probes: spent + 1 }
       }
     } else {
-      last = @layers[depth].shape.block_end(at)
-      proof scale.block_is_uniform(@layers[depth], at)
+      last = @scales[depth].shape.block_end(at)
+      proof scale.block_is_uniform(@scales[depth], at)
       if last >= end { return Search { answer: :empty, probes: spent + 1 } }
 
       // A coarser block that ends here is finished too, and its neighbor needs a probe of its own.
-      while depth > 0 and @layers[depth - 1].shape.block_end(at) == last {
-        invariant 0 <= depth < @layers.size and @layers[depth].shape.block_end(at) == last
-        invariant every coarser in 0..depth { @layers[coarser].holds(at) }
+      while depth > 0 and @scales[depth - 1].shape.block_end(at) == last {
+        invariant 0 <= depth < @scales.size and @scales[depth].shape.block_end(at) == last
+        invariant every coarser in 0..depth { @scales[coarser].holds(at) }
 
         depth -= 1
       }
 
-      prove every coarser in 0..depth { @layers[coarser].holds(last + 1) } by {
-        scale.blocks_nest(@layers[depth - 1].shape, @layers[depth].shape, at)
-        scale.blocks_nest(@layers[coarser].shape, @layers[depth - 1].shape, at)
-        scale.block_is_uniform(@layers[coarser], at)
+      prove every coarser in 0..depth { @scales[coarser].holds(last + 1) } by {
+        scale.blocks_nest(@scales[depth - 1].shape, @scales[depth].shape, at)
+        scale.blocks_nest(@scales[coarser].shape, @scales[depth - 1].shape, at)
+        scale.block_is_uniform(@scales[coarser], at)
       }
 
-      proof scale.earlier_blocks_end_first(@layers[depth].shape, at)
+      proof scale.earlier_blocks_end_first(@scales[depth].shape, at)
       at = last + 1
     }
   }
@@ -334,18 +334,18 @@ pub fn Filter.search(self, low: Int, high: Int, max_probes: Size = default_max_p
   Search { answer: :possibly_occupied(:out_of_probes(at)), probes: max_probes }
 }
 
-pub spec fn Filter.stored_bits(self) -> Int { @layers.sum(layer => layer.words.size) * 64 }
+pub spec fn Filter.stored_bits(self) -> Int { @scales.sum(scale => scale.words.size) * 64 }
 
 pub spec fn Filter.has_scales_of(self, other: Filter) -> Bool {
-  @layers.size == other.layers.size
-    and every at, layer in @layers { layer.shape == other.layers[at].shape }
+  @scales.size == other.scales.size
+    and every at, scale in @scales { scale.shape == other.scales[at].shape }
 }
 
 // Whether a key is within the bounds and passes every scale, as each added key does.
 pub spec fn Filter.admits(self, key: Int) -> Bool { @bounds.allow(key) and @passes(key) }
 
 pub spec fn Filter.passes(self, key: Int) -> Bool {
-  every layer in @layers { layer.holds(key) }
+  every scale in @scales { scale.holds(key) }
 }
 
 // Whether bounds that were exact before these keys came are exact now, and unknown ones still are.
@@ -358,18 +358,18 @@ pub spec fn Filter.bounds_follow(self, before: Filter, keys: [Int]) -> Bool {
 
 // These three rule out stray bits. A filter with all its bits set would never miss a key either.
 pub spec fn Filter.is_blank(self) -> Bool {
-  every layer in @layers { layer.is_blank() }
+  every scale in @scales { scale.is_blank() }
 }
 
 pub spec fn Filter.gained_only(self, before: Filter, keys: [Int]) -> Bool {
   @has_scales_of(before)
-    and every at, layer in @layers { layer.gained_only(before.layers[at], keys) }
+    and every at, scale in @scales { scale.gained_only(before.scales[at], keys) }
 }
 
 pub spec fn Filter.is_union(self, left: Filter, right: Filter) -> Bool {
   @has_scales_of(left)
     and @has_scales_of(right)
-    and every at, layer in @layers { layer.is_union(left.layers[at], right.layers[at]) }
+    and every at, scale in @scales { scale.is_union(left.scales[at], right.scales[at]) }
 }
 
 // What each answer promises about the range.

@@ -94,7 +94,7 @@ test "with fewer probes than scales, a query can run out where it began" {
 test "the lowest and highest integers are keys like any other" {
   // Only its finer scale has bits set, so each of the four widest blocks misses.
   keyed = roomy_filter([62, 0], [0])
-  hollow = Filter { ..keyed, layers: [Scale(keyed.layers[0].shape), keyed.layers[1]] }
+  hollow = Filter { ..keyed, scales: [Scale(keyed.scales[0].shape), keyed.scales[1]] }
   expect hollow.search(lowest, highest) == Search { answer: :empty, probes: 4 }
 
   filter = roomy_filter([62, 54, 46, 38, 30, 22, 14, 7, 0], [lowest, highest])
@@ -116,7 +116,7 @@ fn plain_cut(keys: [Int], low: Int, high: Int) -> (Int, Int) {
 // The plain version of a query, which tries each key of the range at every scale.
 fn plain_query(filter: Filter, low: Int, high: Int) -> Answer {
   for key in low..=high {
-    if filter.layers.all(layer => layer.has(key)) { return :possibly_occupied(:matched(key)) }
+    if filter.scales.all(scale => scale.has(key)) { return :possibly_occupied(:matched(key)) }
   }
 
   :empty
@@ -140,9 +140,9 @@ test "a query agrees with trying each key" (shifts: u8, offsets: [i8], a: i8, b:
 fn plain_search(filter: Filter, low: Int, high: Int, max_probes: Size) -> Search {
   var probes = 0
   for key in low..=high {
-    first_miss = filter.layers.find_where(layer => not layer.has(key))
-    for depth in 0..=(first_miss else filter.layers.size - 1) {
-      if key > low and key % (1 << filter.layers[depth].shape.shift) != 0 { continue }
+    first_miss = filter.scales.find_where(scale => not scale.has(key))
+    for depth in 0..=(first_miss else filter.scales.size - 1) {
+      if key > low and key % (1 << filter.scales[depth].shape.shift) != 0 { continue }
       if probes == max_probes {
         return Search { answer: :possibly_occupied(:out_of_probes(key)), probes }
       }
@@ -184,9 +184,9 @@ test "a query can be carried on from where it ran out" (shifts: u8, offsets: [i8
   (low, high) = (Int(min(a, b)), Int(max(a, b)))
 
   // With a probe for each scale, a query always gets past its first key.
-  var answer = filter.query(low, high, filter.layers.size)
+  var answer = filter.query(low, high, filter.scales.size)
   while answer is :possibly_occupied(:out_of_probes(next)) {
-    answer = filter.query(next, high, filter.layers.size)
+    answer = filter.query(next, high, filter.scales.size)
   }
 
   (start, end) = plain_cut(keys, low, high)

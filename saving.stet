@@ -40,11 +40,11 @@ BadBytes is Shown {
 // Returns how many bytes `save` would give, without making them.
 pub fn Filter.saved_size(self) -> Size {
   claim result == @body_end() + 4
-  claim result <= @stored_bits() / 8 + 64 + 16 * @layers.size
+  claim result <= @stored_bits() / 8 + 64 + 16 * @scales.size
 
-  proof scales_are_few(@layers)
-  words = @layers.sum(layer => layer.words.size)
-  size = header_size + shape_size * @layers.size + word_size * words + checksum_size
+  proof scales_are_few(@scales)
+  words = @scales.sum(scale => scale.words.size)
+  size = header_size + shape_size * @scales.size + word_size * words + checksum_size
   if @bounds is :exact(_, _) { size + bounds_size } else { size }
 }
 
@@ -53,19 +53,19 @@ pub fn Filter.save(self) -> List<u8> {
   claim @is_saved_as(result) and result.size == @saved_size()
   claim terminates
 
-  proof scales_are_few(@layers)
+  proof scales_are_few(@scales)
   var bytes = List<u8>()
   bytes.reserve_exact(@saved_size())
   bytes.extend(marker)
   bytes.put_le32(if @bounds is :exact(_, _) { version_with_bounds } else { version_without_bounds })
-  bytes.put_le32(u32(@layers.size))
+  bytes.put_le32(u32(@scales.size))
   bytes.put_le_i64(@budget_bits)
   bytes.put_le_i64(@expected_keys)
-  for done, layer in @layers {
-    invariant bytes.size == scales_end(@layers[..done])
-    invariant @has_header(bytes) and has_scales(bytes, @layers[..done])
+  for done, scale in @scales {
+    invariant bytes.size == scales_end(@scales[..done])
+    invariant @has_header(bytes) and has_scales(bytes, @scales[..done])
 
-    put_scale(edit bytes, layer)
+    put_scale(edit bytes, scale)
   }
 
   if @bounds is :exact(lowest, highest) {
@@ -77,14 +77,14 @@ pub fn Filter.save(self) -> List<u8> {
   bytes
 }
 
-fn put_scale(edit bytes: List<u8>, layer: Scale) {
-  claim bytes.size == old bytes.size + 16 + 8 * layer.words.size
-  claim bytes[..old bytes.size] == old bytes and has_scale(bytes, old bytes.size, layer)
+fn put_scale(edit bytes: List<u8>, scale: Scale) {
+  claim bytes.size == old bytes.size + 16 + 8 * scale.words.size
+  claim bytes[..old bytes.size] == old bytes and has_scale(bytes, old bytes.size, scale)
 
-  bytes.put_le32(u32(layer.shape.shift))
-  bytes.put_le32(u32(layer.shape.hash_count))
-  bytes.put_le_i64(layer.shape.word_count)
-  bytes.put_le64s(layer.words, word => word)
+  bytes.put_le32(u32(scale.shape.shift))
+  bytes.put_le32(u32(scale.shape.hash_count))
+  bytes.put_le_i64(scale.shape.word_count)
+  bytes.put_le64s(scale.words, word => word)
 }
 
 // Returns the filter that was saved as exactly these bytes, with the scales that it had then. It
@@ -121,56 +121,56 @@ pub fn Filter.load(bytes: [u8]) -> Filter fails BadBytes {
 
   prove every filter: Filter {
     if filter.is_saved_as(bytes) {
-      scales_end(filter.layers) == end_of_scales
-        and has_scales(bytes[..end_of_scales], filter.layers)
+      scales_end(filter.scales) == end_of_scales
+        and has_scales(bytes[..end_of_scales], filter.scales)
     }
   }
 
-  layers = read_scales(bytes[..end_of_scales], count: body.load_le32(12)) else fail :damaged
-  proof scales_are_few(layers)
-  if layers.is_empty() or layers.sum(layer => layer.words.size) * word_bits > budget_bits {
+  scales = read_scales(bytes[..end_of_scales], count: body.load_le32(12)) else fail :damaged
+  proof scales_are_few(scales)
+  if scales.is_empty() or scales.sum(scale => scale.words.size) * word_bits > budget_bits {
     fail :damaged
   }
 
   prove every filter: Filter {
     if filter.is_saved_as(bytes) {
-      identical(layers, filter.layers) and has_bounds == (filter.bounds is :exact(_, _))
+      identical(scales, filter.scales) and has_bounds == (filter.bounds is :exact(_, _))
     }
   }
 
   bounds: Bounds = if has_bounds {
-    read_bounds(body, end_of_scales, layers) else fail :damaged
-  } else if layers.all(layer => layer.is_empty()) {
+    read_bounds(body, end_of_scales, scales) else fail :damaged
+  } else if scales.all(scale => scale.is_empty()) {
     :no_keys
   } else {
     :unknown
   }
 
-  Filter { layers, budget_bits, expected_keys, bounds }
+  Filter { scales: scales, budget_bits, expected_keys, bounds }
 }
 
 // Returns none unless the two keys are in order, and pass every scale as added keys do.
-fn read_bounds(body: [u8], at: Size, layers: [Scale]) -> Bounds? {
+fn read_bounds(body: [u8], at: Size, scales: [Scale]) -> Bounds? {
   proved require at + 16 <= body.size
   spec first = Int.wrap(body.load_le64(at))
   spec second = Int.wrap(body.load_le64(at + 8))
   claim (result is not none)
-    == (first <= second and every layer in layers { layer.holds(first) and layer.holds(second) })
+    == (first <= second and every scale in scales { scale.holds(first) and scale.holds(second) })
   claim if result is some(found) { found == :exact(first, second) }
 
   (lowest, highest) = (try body.le_i64(at), try body.le_i64(at + 8))
   if lowest > highest { return none }
-  if not layers.all(layer => layer.has(lowest) and layer.has(highest)) { return none }
+  if not scales.all(scale => scale.has(lowest) and scale.has(highest)) { return none }
   :exact(lowest, highest)
 }
 
 // Returns none unless this many scales, each finer than the last, fill the body after its header.
 fn read_scales(body: [u8], count: Size) -> List<Scale>? {
-  claim if result is some(layers) {
-    layers.size == count
-      and descends(layers)
-      and scales_end(layers) == body.size
-      and has_scales(body, layers)
+  claim if result is some(scales) {
+    scales.size == count
+      and descends(scales)
+      and scales_end(scales) == body.size
+      and has_scales(body, scales)
   }
 
   claim every saved: List<Scale> {
@@ -178,37 +178,37 @@ fn read_scales(body: [u8], count: Size) -> List<Scale>? {
         and descends(saved)
         and scales_end(saved) == body.size
         and has_scales(body, saved) {
-      result is some(layers) and identical(layers, saved)
+      result is some(scales) and identical(scales, saved)
     }
   }
 
-  var layers = List<Scale>(), at: Size = header_size
+  var scales = List<Scale>(), at: Size = header_size
   for done in 0..count {
-    invariant layers.size == done
-      and descends(layers)
-      and at == scales_end(layers)
-      and has_scales(body, layers)
+    invariant scales.size == done
+      and descends(scales)
+      and at == scales_end(scales)
+      and has_scales(body, scales)
     invariant every saved: List<Scale> {
-      if saved.size == count and has_scales(body, saved) { identical(layers, saved[..done]) }
+      if saved.size == count and has_scales(body, saved) { identical(scales, saved[..done]) }
     }
 
     prove every saved: List<Scale> {
       if saved.size == count and has_scales(body, saved) { has_scale(body, at, saved[done]) }
     }
 
-    layer = try read_scale(body, at)
-    if layers.last() is some(coarser) and coarser.shape.shift <= layer.shape.shift { return none }
-    at += shape_size + word_size * layer.words.size
-    layers.push(layer)
+    scale = try read_scale(body, at)
+    if scales.last() is some(coarser) and coarser.shape.shift <= scale.shape.shift { return none }
+    at += shape_size + word_size * scale.words.size
+    scales.push(scale)
   }
 
-  if at == body.size { layers } else { none }
+  if at == body.size { scales } else { none }
 }
 
 fn read_scale(body: [u8], at: Size) -> Scale? {
-  claim if result is some(layer) { has_scale(body, at, layer) }
+  claim if result is some(scale) { has_scale(body, at, scale) }
   claim every saved: Scale {
-    if has_scale(body, at, saved) { result is some(layer) and identical(layer, saved) }
+    if has_scale(body, at, saved) { result is some(scale) and identical(scale, saved) }
   }
 
   shape = Shape {
@@ -228,7 +228,7 @@ pub spec fn Filter.is_saved_as(self, bytes: [u8]) -> Bool {
   end = @body_end()
   bytes.size == end + 4
     and @has_header(bytes[..end])
-    and has_scales(bytes[..scales_end(@layers)], @layers)
+    and has_scales(bytes[..scales_end(@scales)], @scales)
     and @has_bounds(bytes[..end])
     and bytes.load_le32(end) == crc.crc32_of(0, bytes[..end])
 }
@@ -237,13 +237,13 @@ spec fn Filter.has_header(self, bytes: [u8]) -> Bool {
   bytes.size >= 32
     and bytes.starts_with("RANGEFLT")
     and bytes.load_le32(8) == (if @bounds is :exact(_, _) { 2 } else { 1 })
-    and bytes.load_le32(12) == @layers.size
+    and bytes.load_le32(12) == @scales.size
     and bytes.load_le64(16) == @budget_bits
     and bytes.load_le64(24) == @expected_keys
 }
 
 spec fn Filter.has_bounds(self, bytes: [u8]) -> Bool {
-  start = scales_end(@layers)
+  start = scales_end(@scales)
   if @bounds is :exact(lowest, highest) {
     start + 16 == bytes.size
       and Int.wrap(bytes.load_le64(start)) == lowest
@@ -255,35 +255,35 @@ spec fn Filter.has_bounds(self, bytes: [u8]) -> Bool {
 
 // The offset of the checksum.
 spec fn Filter.body_end(self) -> Int {
-  scales_end(@layers) + if @bounds is :exact(_, _) { 16 } else { 0 }
+  scales_end(@scales) + if @bounds is :exact(_, _) { 16 } else { 0 }
 }
 
-spec fn has_scales(bytes: [u8], layers: [Scale]) -> Bool {
-  every at, layer in layers { has_scale(bytes, scales_end(layers[..at]), layer) }
+spec fn has_scales(bytes: [u8], scales: [Scale]) -> Bool {
+  every at, scale in scales { has_scale(bytes, scales_end(scales[..at]), scale) }
 }
 
-spec fn has_scale(bytes: [u8], start: Int, layer: Scale) -> Bool {
-  0 <= start <= bytes.size - 16 - 8 * layer.words.size
-    and bytes.load_le32(start) == layer.shape.shift
-    and bytes.load_le32(start + 4) == layer.shape.hash_count
-    and bytes.load_le64(start + 8) == layer.shape.word_count
-    and every at, word in layer.words { bytes.load_le64(start + 16 + 8 * at) == word }
+spec fn has_scale(bytes: [u8], start: Int, scale: Scale) -> Bool {
+  0 <= start <= bytes.size - 16 - 8 * scale.words.size
+    and bytes.load_le32(start) == scale.shape.shift
+    and bytes.load_le32(start + 4) == scale.shape.hash_count
+    and bytes.load_le64(start + 8) == scale.shape.word_count
+    and every at, word in scale.words { bytes.load_le64(start + 16 + 8 * at) == word }
 }
 
 // The offset that comes after the header and these scales.
-spec fn scales_end(layers: [Scale]) -> Int {
-  32 + 16 * layers.size + 8 * layers.sum(layer => layer.words.size)
+spec fn scales_end(scales: [Scale]) -> Int {
+  32 + 16 * scales.size + 8 * scales.sum(scale => scale.words.size)
 }
 
-spec fn descends(layers: [Scale]) -> Bool {
-  every finer in 0..layers.size {
-    every coarser in 0..finer { layers[coarser].shape.shift > layers[finer].shape.shift }
+spec fn descends(scales: [Scale]) -> Bool {
+  every finer in 0..scales.size {
+    every coarser in 0..finer { scales[coarser].shape.shift > scales[finer].shape.shift }
   }
 }
 
-proof fn scales_are_few(layers: [Scale]) {
-  require descends(layers)
-  claim layers.size <= 63
+proof fn scales_are_few(scales: [Scale]) {
+  require descends(scales)
+  claim scales.size <= 63
 
-  prove every at in 0..layers.size { layers[at].shape.shift <= 62 - at }
+  prove every at in 0..scales.size { scales[at].shape.shift <= 62 - at }
 }

@@ -18,15 +18,15 @@ internal proof fn size_is_fixed(filter: Filter, bytes: [u8], other_bytes: [u8]) 
   claim every other: Filter {
     if other.is_saved_as(other_bytes) { other_bytes.size == bytes.size }
   } by {
-    scales_line_up(filter, bytes, other, other_bytes, filter.layers.size)
+    scales_line_up(filter, bytes, other, other_bytes, filter.scales.size)
   }
 }
 
 proof fn scales_line_up(filter: Filter, bytes: [u8], other: Filter, other_bytes: [u8], count: Int) {
   require filter.is_saved_as(bytes), other.is_saved_as(other_bytes)
   require bytes.is_prefix_of(other_bytes) or other_bytes.is_prefix_of(bytes)
-  require 0 <= count <= filter.layers.size, count <= other.layers.size
-  claim scales_end(filter.layers[..count]) == scales_end(other.layers[..count])
+  require 0 <= count <= filter.scales.size, count <= other.scales.size
+  claim scales_end(filter.scales[..count]) == scales_end(other.scales[..count])
 
   if count > 0 { scales_line_up(filter, bytes, other, other_bytes, count - 1) }
 }

@@ -129,11 +129,11 @@ pub spec fn Scale.is_union(self, left: Scale, right: Scale) -> Bool {
 }
 
 // A probe of one key speaks for the rest of its block.
-pub proof fn block_is_uniform(layer: Scale, key: Int) {
+pub proof fn block_is_uniform(scale: Scale, key: Int) {
   claim every other: Int {
-    if key <= other <= layer.shape.block_end(key) { layer.holds(other) == layer.holds(key) }
+    if key <= other <= scale.shape.block_end(key) { scale.holds(other) == scale.holds(key) }
   } by {
-    block_shares_prefix(layer.shape, key, other)
+    block_shares_prefix(scale.shape, key, other)
   }
 }
 
