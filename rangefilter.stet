@@ -9,7 +9,7 @@ import crc
 import ./bounds
 import ./forecast { Width, Workload }
 import ./plan
-import ./scale { Scale, Shape, word_bits }
+import ./scale { Scale, Shape, is_coarsest_first, shapes_of, word_bits }
 
 part saving, saving_lemmas
 
@@ -93,10 +93,7 @@ pub type Filter {
     :exact(lowest, highest) => lowest <= highest and @passes(lowest) and @passes(highest)
     :unknown => not @is_blank()
   }
-  claim @scales.size >= 1
-  claim every finer in 0..@scales.size {
-    every coarser in 0..finer { @scales[coarser].shape.shift > @scales[finer].shape.shift }
-  }
+  claim @scales.size >= 1 and is_coarsest_first(shapes_of(@scales))
 
 // Makes an empty filter, and divides `budget_bits` among its scales to suit queries like the
 // samples. A query's width is how many keys it covers, and a width that's listed twice counts
@@ -115,9 +112,7 @@ pub fn Filter.new(budget_bits: Int, widths: [Int], expected_keys: Int? = none) -
   claim if succeeds { result.budget_bits == budget_bits }
   claim if succeeds and expected_keys is some(count) { result.expected_keys == count }
   claim if succeeds { budget_bits - 64 < result.stored_bits() <= budget_bits }
-  claim if succeeds {
-    result.is_blank() and result.bounds == :no_keys and every key: Int { not result.passes(key) }
-  }
+  claim if succeeds { result.has_no_keys() }
 
   if not (min_budget_bits <= budget_bits <= max_budget_bits) {
     fail :budget_out_of_range(budget_bits)
@@ -137,14 +132,12 @@ pub fn Filter.new(budget_bits: Int, widths: [Int], expected_keys: Int? = none) -
 }
 
 fn Filter.of_shapes(shapes: [Shape], budget_bits: Size, expected_keys: Int) -> Filter {
-  proved require shapes.size >= 1 and scale.is_coarsest_first(shapes)
+  proved require shapes.size >= 1 and is_coarsest_first(shapes)
   proved require shapes.sum(shape => shape.word_count) * word_bits <= budget_bits
   proved require budget_bits <= max_budget_bits and expected_keys >= 1
   claim result.budget_bits == budget_bits and result.expected_keys == expected_keys
   claim result.stored_bits() == shapes.sum(shape => shape.word_count) * word_bits
-  claim result.is_blank()
-    and result.bounds == :no_keys
-    and every key: Int { not result.passes(key) }
+  claim result.has_no_keys()
 
   Filter { scales: shapes.map(shape => Scale(shape)), budget_bits, expected_keys, bounds: :no_keys }
 }
@@ -154,9 +147,7 @@ fn Filter.of_shapes(shapes: [Shape], budget_bits: Size, expected_keys: Int) -> F
 pub fn Filter.empty_like(self) -> Filter {
   claim result.budget_bits == @budget_bits and result.expected_keys == @expected_keys
   claim result.has_scales_of(self)
-  claim result.is_blank()
-    and result.bounds == :no_keys
-    and every key: Int { not result.passes(key) }
+  claim result.has_no_keys()
 
   Filter.of_shapes(@shapes(), @budget_bits, @expected_keys)
 }
@@ -346,6 +337,11 @@ pub spec fn Filter.admits(self, key: Int) -> Bool { @bounds.allow(key) and @pass
 
 pub spec fn Filter.passes(self, key: Int) -> Bool {
   every scale in @scales { scale.holds(key) }
+}
+
+// Whether no bit is set, no key passes, and the filter says so.
+pub spec fn Filter.has_no_keys(self) -> Bool {
+  @is_blank() and @bounds == :no_keys and every key: Int { not @passes(key) }
 }
 
 // Whether bounds that were exact before these keys came are exact now, and unknown ones still are.

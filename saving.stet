@@ -168,14 +168,14 @@ fn read_bounds(body: [u8], at: Size, scales: [Scale]) -> Bounds? {
 fn read_scales(body: [u8], count: Size) -> List<Scale>? {
   claim if result is some(scales) {
     scales.size == count
-      and descends(scales)
+      and is_coarsest_first(shapes_of(scales))
       and scales_end(scales) == body.size
       and has_scales(body, scales)
   }
 
   claim every saved: List<Scale> {
     if saved.size == count
-        and descends(saved)
+        and is_coarsest_first(shapes_of(saved))
         and scales_end(saved) == body.size
         and has_scales(body, saved) {
       result is some(scales) and identical(scales, saved)
@@ -185,7 +185,7 @@ fn read_scales(body: [u8], count: Size) -> List<Scale>? {
   var scales = List<Scale>(), at: Size = header_size
   for done in 0..count {
     invariant scales.size == done
-      and descends(scales)
+      and is_coarsest_first(shapes_of(scales))
       and at == scales_end(scales)
       and has_scales(body, scales)
     invariant every saved: List<Scale> {
@@ -275,14 +275,8 @@ spec fn scales_end(scales: [Scale]) -> Int {
   32 + 16 * scales.size + 8 * scales.sum(scale => scale.words.size)
 }
 
-spec fn descends(scales: [Scale]) -> Bool {
-  every finer in 0..scales.size {
-    every coarser in 0..finer { scales[coarser].shape.shift > scales[finer].shape.shift }
-  }
-}
-
 proof fn scales_are_few(scales: [Scale]) {
-  require descends(scales)
+  require is_coarsest_first(shapes_of(scales))
   claim scales.size <= 63
 
   prove every at in 0..scales.size { scales[at].shape.shift <= 62 - at }

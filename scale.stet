@@ -36,6 +36,8 @@ pub fn Shape.block_end(self, key: Int) -> Int {
 pub type Scale { pub readonly shape: Shape, pub readonly words: List<u64> }
   where words.size == shape.word_count
 
+pub spec fn shapes_of(scales: [Scale]) -> List<Shape> { scales.map(scale => scale.shape) }
+
 pub fn Scale.new(shape: Shape) -> Scale {
   claim result.shape == shape and result.is_blank()
   claim every key: Int { not result.holds(key) }
