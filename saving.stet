@@ -9,7 +9,11 @@ const marker = "RANGEFLT"
 const version_without_bounds = 1
 const version_with_bounds = 2
 
-// The header has the marker, the version, the number of scales, the budget and the expected keys.
+// The header's fields follow the marker, at these offsets.
+const version_at = 8
+const scale_count_at = 12
+const budget_bits_at = 16
+const expected_keys_at = 24
 const header_size = 32
 
 // A scale's words follow its shift, its number of hashes and its number of words.
@@ -101,52 +105,73 @@ pub fn Filter.load(bytes: [u8]) -> Filter fails BadBytes {
   claim if fails :unknown_version(number) { number == bytes.load_le32(8) }
   claim terminates
 
-  if not bytes.starts_with(marker) { fail :not_a_filter }
+  // Another version may have another checksum, so the version comes first.
+  version = read_version(bytes)
+  body = checked_body(bytes) else fail :damaged
+  read_filter(body, has_bounds: version == version_with_bounds) else fail :damaged
+}
 
-  // Another version may have another checksum, so this comes first.
-  version = bytes.le32(8) else fail :damaged
+// Fails unless the bytes begin with the marker and a version that this release knows.
+fn read_version(bytes: [u8]) -> Int fails BadBytes {
+  if not bytes.starts_with(marker) { fail :not_a_filter }
+  version = bytes.le32(version_at) else fail :damaged
   if version != version_without_bounds and version != version_with_bounds {
     fail :unknown_version(version)
   }
 
-  has_bounds = version == version_with_bounds
-  end_of_scales = bytes.size - checksum_size - if has_bounds { bounds_size } else { 0 }
-  if end_of_scales < header_size { fail :damaged }
-  body = bytes[..bytes.size - checksum_size]
-  if crc.crc32(0, body) != bytes.load_le32(body.size) { fail :damaged }
+  version
+}
 
-  budget_bits = Int.wrap(body.load_le64(16))
-  expected_keys = Int.wrap(body.load_le64(24))
-  if not (min_budget_bits <= budget_bits <= max_budget_bits) or expected_keys < 1 { fail :damaged }
+// Returns the bytes that come before the checksum, or none if it's wrong.
+fn checked_body(bytes: [u8]) -> [u8]? {
+  body = try bytes.slice(0, bytes.size - checksum_size)
+  if crc.crc32(0, body) == bytes.load_le32(body.size) { body } else { none }
+}
 
-  prove every filter: Filter {
-    if filter.is_saved_as(bytes) {
-      scales_end(filter.scales) == end_of_scales
-        and has_scales(bytes[..end_of_scales], filter.scales)
-    }
+// Returns none unless the body lays out exactly one filter, which keeps the package's rules.
+fn read_filter(body: [u8], has_bounds: Bool) -> Filter? {
+  // The marker and the version have been read already.
+  proved require if body.size >= 32 {
+    body.starts_with("RANGEFLT") and body.load_le32(8) == if has_bounds { 2 } else { 1 }
   }
 
-  scales = read_scales(bytes[..end_of_scales], count: body.load_le32(12)) else fail :damaged
+  claim if result is some(filter) { filter.has_body(body) }
+  claim every saved: Filter {
+    if saved.has_body(body) { result is some(filter) and identical(filter, saved) }
+  }
+
+  end_of_scales = body.size - if has_bounds { bounds_size } else { 0 }
+  if end_of_scales < header_size { return none }
+  Header { scale_count, budget_bits, expected_keys } = try read_header(body)
+
+  scales = try read_scales(body[..end_of_scales], scale_count)
   proof scales_are_few(scales)
-  if scales.is_empty() or scales.sum(scale => scale.words.size) * word_bits > budget_bits {
-    fail :damaged
-  }
+  if scales.sum(scale => scale.words.size) * word_bits > budget_bits { return none }
 
-  prove every filter: Filter {
-    if filter.is_saved_as(bytes) {
-      identical(scales, filter.scales) and has_bounds == (filter.bounds is :exact(_, _))
-    }
-  }
-
-  bounds: Bounds = if has_bounds {
-    read_bounds(body, end_of_scales, scales) else fail :damaged
-  } else if scales.all(scale => scale.is_empty()) {
-    :no_keys
+  bounds = if has_bounds {
+    try read_bounds(body, end_of_scales, scales)
   } else {
-    :unknown
+    unsaved_bounds(scales)
   }
 
-  Filter { scales: scales, budget_bits, expected_keys, bounds }
+  Filter { scales, budget_bits, expected_keys, bounds }
+}
+
+data Header { scale_count: Size, budget_bits: Size, expected_keys: Int }
+
+// Returns none if a field has a value that no filter has.
+fn read_header(body: [u8]) -> Header? {
+  scale_count = try body.le32(scale_count_at)
+  budget_bits = try body.le_i64(budget_bits_at)
+  expected_keys = try body.le_i64(expected_keys_at)
+  if scale_count < 1 or expected_keys < 1 { return none }
+  if not (min_budget_bits <= budget_bits <= max_budget_bits) { return none }
+  Header { scale_count, budget_bits, expected_keys }
+}
+
+// Version 1 doesn't have the lowest and highest key, so its bits only show whether there are any.
+fn unsaved_bounds(scales: [Scale]) -> Bounds {
+  if scales.all(scale => scale.is_empty()) { :no_keys } else { :unknown }
 }
 
 // Returns none unless the two keys are in order, and pass every scale as added keys do.
@@ -227,10 +252,15 @@ fn read_scale(body: [u8], at: Size) -> Scale? {
 pub spec fn Filter.is_saved_as(self, bytes: [u8]) -> Bool {
   end = @body_end()
   bytes.size == end + 4
-    and @has_header(bytes[..end])
-    and has_scales(bytes[..scales_end(@scales)], @scales)
-    and @has_bounds(bytes[..end])
+    and @has_body(bytes[..end])
     and bytes.load_le32(end) == crc.crc32_of(0, bytes[..end])
+}
+
+spec fn Filter.has_body(self, body: [u8]) -> Bool {
+  body.size == @body_end()
+    and @has_header(body)
+    and has_scales(body[..scales_end(@scales)], @scales)
+    and @has_bounds(body)
 }
 
 spec fn Filter.has_header(self, bytes: [u8]) -> Bool {
@@ -273,11 +303,4 @@ spec fn has_scale(bytes: [u8], start: Int, scale: Scale) -> Bool {
 // The offset that comes after the header and these scales.
 spec fn scales_end(scales: [Scale]) -> Int {
   32 + 16 * scales.size + 8 * scales.sum(scale => scale.words.size)
-}
-
-proof fn scales_are_few(scales: [Scale]) {
-  require is_coarsest_first(shapes_of(scales))
-  claim scales.size <= 63
-
-  prove every at in 0..scales.size { scales[at].shape.shift <= 62 - at }
 }

@@ -1,5 +1,13 @@
-// Facts about the saved format that proved.stet relies on.
+// Facts about the saved format that saving.stet and proved.stet rely on.
 part of rangefilter
+
+// Each scale has a shift of its own, so their number fits the header's field.
+proof fn scales_are_few(scales: [Scale]) {
+  require is_coarsest_first(shapes_of(scales))
+  claim scales.size <= 63
+
+  prove every at in 0..scales.size { scales[at].shape.shift <= 62 - at }
+}
 
 // The checksum tells apart any two saved filters that differ in one byte.
 internal proof fn one_byte_is_not_enough(filter: Filter, bytes: [u8], at: Int, byte: u8) {
