@@ -35,12 +35,10 @@
   budget, an even division may serve them better.
 - If a query of the widest sample could spend the default probes on its way to a key, scales are
   added between the others. That's only done if each adds at most 0.05% to the forecast.
-- Adding more than `expected_keys` is allowed, and only brings more false hits.
 - A query with `max_probes: 0` answers that it ran out of probes, at the first key of its range
   that isn't below the lowest key, unless the range is beyond all the keys. If the lowest and
   highest key are unknown (rule 5), it's always at the first key of its range.
 - Hashes have no secret seed, so someone who picks the keys can cause false hits, but never a miss.
-- The budget covers the scales' bits alone, and not the few words that describe each scale.
 - Bytes that have the whole marker but end inside the version are damaged. Once the version is
   whole, an unknown one is reported as that, whatever follows it.
 - A saved filter whose scales leave some of its budget unused is loaded.

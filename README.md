@@ -1,19 +1,22 @@
 # rangefilter
 
-Is there anything between these two keys? This Stet package answers from a few bytes per key, with
-"empty", which is always right, or "possibly occupied". Ask it before you read a file of a storage
-engine, or search a calendar. Keys are Ints, and any Int will do.
+This Stet package tells you whether any of your keys may lie between two given ones, and needs only
+a few bytes for each key. It answers "empty", which is always right, or "possibly occupied". Ask it
+before you read a file of a storage engine or search a calendar, and skip that work if the range is
+empty. Keys are Ints, and any Int will do.
 
-It keeps each key's leading bits at several lengths, with a Bloom filter for each of these *scales*,
-and divides your memory budget among them to suit the queries that you expect. A query walks the
-aligned blocks that overlap its range, and checks each hit at the finer scales.
+A filter keeps each key's leading bits at several lengths, with a Bloom filter for each of these
+*scales*. It divides your memory budget among them to suit the queries that you expect. A query
+walks the aligned blocks that overlap its range, and checks each hit at the finer scales. One such
+lookup is a *probe*, and an empty range that's called possibly occupied is a *false hit*.
 
-It also remembers its lowest and its highest key. A range that lies wholly below or above them is
-empty after no probes, and any other is first cut down to its part from the one to the other. The
-exception is a filter with keys from [version 1 bytes](#filters-that-an-earlier-release-saved).
+A filter also remembers its lowest and its highest key. A range that lies wholly below or above them
+is empty after no probes, and any other is first cut down to its part from the one to the other.
 
 ## Using it
-Add the package with `stet add PATH_TO_THIS_FOLDER local/rangefilter`, and then:
+Make a tool with `stet new my_tool tool empty`. In its folder, add this package with
+`stet add PATH_TO_THIS_FOLDER local/rangefilter`. Then put this in src/main.stet, and run it with
+`stet run`.
 
 ```stet
 import local/rangefilter { Filter }
@@ -43,18 +46,31 @@ takes no probes. demo/main.stet merges two calendars. Build it with
 | Call | What it does |
 |-|-|
 | `Filter(budget_bits, widths, expected_keys)` | Makes an empty filter, or fails with a `BadPlan`. The budget is from 64 to 2^54 bits, and is allocated at once. Without `expected_keys`, it plans for [about as many keys as the budget serves well](#leaving-out-the-expected-keys), and `filter.expected_keys` says how many that is. |
-| `add(key)`, `add_all(keys)` | Adds keys. `add_all` is faster for a large batch. Keys can't be removed. |
-| `query(low, high, max_probes)` | Asks about the keys from `low` to `high`, **both included**. A probe is one lookup at one scale, and `max_probes` is a Size that defaults to 1,024. It fails with `ReversedRange` if `low > high`. |
-| `search(low, high, max_probes)` | The same, but returns the number of probes too. |
+| `add(key)`, `add_all(keys)` | Adds keys. `add_all` is faster for a large batch. Keys can't be removed. You may add more than `expected_keys`, which only brings more false hits. |
+| `query(low, high, max_probes)` | Asks about the keys from `low` to `high`, **both included**, in at most `max_probes` probes. It fails with `ReversedRange` if `low > high`. |
+| `search(low, high, max_probes)` | Does the same, and returns the number of probes too. |
 | `merge(other)` | Adds another filter's keys. It fails with `DifferentScales` unless both divided their bits alike, as they do if one release made them from the same arguments, with the widths in any order. Set `expected_keys` to the number of keys after merging. |
-| `bounds` | A field that's `:exact(lowest, highest)` or `:no_keys`. It's `:unknown` only if some keys came from [an earlier release's bytes](#filters-that-an-earlier-release-saved). |
+| `bounds` | This field is `:exact(lowest, highest)` or `:no_keys`. It's `:unknown` only if some keys came from [version 1 of the format](#filters-that-were-saved-in-version-1). |
 | `scales()` | Lists each scale's block width, bits and number of hashes. |
 | `empty_like()` | Makes a filter with the same budget, expected keys and scales, and no keys. The two can always be merged. |
 | `save()`, `saved_size()` | Returns the filter's bytes, or just how many there would be: 36, plus 16 for each scale, plus the scales' bits divided by 8, plus 16 if `bounds` is `:exact`. |
 | `Filter.load(bytes)` | Returns the filter that was saved, with the scales and `bounds` that it had then, or fails with a `BadBytes`. |
 
+### Limiting the probes
+A query makes at most 1,024 probes, unless you pass another `max_probes`. If it runs out, it answers
+`:out_of_probes(key)`, with the first key that it hasn't ruled out.
+
+- **To carry on, query again from that key, and allow at least one probe for each scale.** That's
+  `filter.scales().size`. With fewer, a query can run out where it began, and your loop never ends.
+- **To ask for no limit, pass `max_probes: Size.largest()`.** A range that's far wider than your
+  samples can then take very long.
+- `max_probes` is a Size, which goes from 0 to 2^56. So `max_probes: Int.max_value()` doesn't build,
+  and an Int that turns out not to be a Size at run time panics in your own code, before the call.
+
 ## Saving and loading
-The package touches no files, so store the bytes wherever you like.
+The package touches no files, so store the bytes wherever you like. This example keeps them in
+table.filter, so **its package.stet has to allow that file.** Run `stet needs --fix` once, which
+adds the line `may edit table.filter` to the tool's limits, and then `stet run`.
 
 ```stet
 import io
@@ -78,7 +94,7 @@ fn main() {
 }
 ```
 
-This prints a match at 22000. Loading fails with the first of these that applies.
+This prints "possibly_occupied(matched(22000))". Loading fails with the first of these that applies.
 
 | `BadBytes` | When |
 |-|-|
@@ -95,85 +111,9 @@ The bytes are the same on every machine, and every later release will load them.
 them and the hash, so that another language can answer queries. A billion bits took about 80 ms to
 save and 60 ms to load, and no memory to speak of beyond the filter and its bytes.
 
-### Filters that an earlier release saved
-Their bytes, in version 1 of the format, don't have the lowest and highest key. They load with all
-their keys, but `bounds` is `:unknown`, unless they have no keys. Queries then walk their whole
-range, just as they used to. That lasts through adding and saving, and **a filter that you merge one
-into becomes `:unknown` too.** To get the two keys, add all the keys to `loaded.empty_like()`.
-
-A filter that knows them is saved in version 2, which earlier releases refuse as an unknown version.
-
-## Choosing a budget
-These are false hits on empty ranges, among a million random keys.
-
-| Bits per key | Sample widths | Far from keys | Within 4 widths of a key | Right after a key | Probes, far from keys |
-|-:|-|-:|-:|-:|-:|
-| 10 | 1 | 0.8% | 0.8% | 0.9% | 1 |
-| 16 | 16 | 0.7% | 0.8% | 0.9% | 9 |
-| 24 | 1,000 | 0.3% | 0.3% | 76% | 10 |
-| 24 | 1,000,000 | 0.2% | 0.3% | 100% | 10 |
-| 32 | 1, 60 and 3,600 | 0.02% | 0.04% | 0.2% | 7 |
-
-- Keys in one block of the finest scale can't be told apart, and wide samples get a coarse finest
-  scale. If your ranges often end right beside a key, add smaller widths in steps down to 1, and
-  more bits.
-- With too few bits for its `expected_keys`, the filter gives up on some widths to serve the others.
-  Rare ones tend to go first.
-- If the samples are far apart, the scales between them are only stored when there are bits to
-  spare. Until then, a wide range that holds or touches a key tends to run out of probes. Samples of
-  1 and 86,400,000 (a day in milliseconds) need 80 bits a key to avoid that, or 64 if you also
-  list 100, 10,000 and 1,000,000. **Either way, give at least 2,560 bits in all,** since each scale
-  takes whole words of 64 bits, however few the keys are.
-
-At that size a probe took about 25 ns and adding a key 15 to 65 ns. At 20 million keys, a probe took
-about 80 ns. To measure your machine, build with `stet build bench/main.stet -o tmp/bench`, and run
-`tmp/bench 1000000`.
-
-### Leaving out the expected keys
-The filter then plans for about the most keys at which **each sample width, however rare, gets at
-most about 2% of false hits**, or for one key if no number gets there. Running out of the default
-1,024 probes on an empty range counts as a false hit, but only taking many doesn't. Planning takes
-about a second at most, and a few milliseconds for a few narrow widths.
-
-- **One stray sample can lower the number of keys a lot.** 320,000 bits plan for 32,000 keys if each
-  sample is 1, and for 5,368 if just one in 10,000 is 1,000,000. So list only widths that matter.
-- **Such a filter may not merge with one that an earlier release made from the same arguments.**
-  Those releases went by the average over the samples, so they could choose another number of keys,
-  and other scales. Their saved filters load as they were. To make one that merges with them, use
-  `loaded.empty_like()`. A filter that's given its `expected_keys` divides its bits as before.
-- The 2% is for scattered keys, and ranges that are a few widths from them. Ranges that touch a key
-  can do worse, as the table shows, and so can a filter of a few words, by chance.
-
-### Is my budget tight?
-A filter that's given its `expected_keys` takes any budget without a warning, and **on a tight one,
-more bits or truer samples can do worse.** With widths 1, 60, 3,600 and 86,400, ranges of the widest
-got 22% of false hits at 16 bits a key, and 33% at 24. With another mix at 16 bits, leaving out a
-true sample cut the false hits from 14% to 9%.
-
-To tell, leave out `expected_keys`, and see whether the filter plans for as many keys as you have:
-`Filter(budget_bits, widths).expected_keys >= key_count`. If it doesn't, give it more bits or fewer
-widths. If it does, use that filter, or pass on its number, since another is divided differently.
-
-### Keys in runs and bursts
-These are false hits on empty ranges of the widest sample, among a million keys. The calendar's keys
-are busy minutes. The logs' are milliseconds, in bursts with pauses of up to 10 minutes (quiet) or
-2 seconds (busy). `stet run test/real_size.stet` prints them.
-
-| Keys | Bits per key | Sample widths | Anywhere in a gap | Touching a key |
-|-|-:|-|-:|-:|
-| Calendar | 12 | 30 and 60 | 7.7% | 50% |
-| Calendar | 16 | 30 and 60 | 0.4% | 1.3% |
-| Calendar | 24 | 30 and 60 | 0.02% | 0.2% |
-| Quiet log | 10 | 1 | 0.7% | 0.7% |
-| Quiet log | 24 | 1,000 | 0.01% | 75% |
-| Busy log | 24 | 1,000 | 1.8% | 75% |
-| Busy log | 24 | 1 and 1,000 | 0.2% | 1.3% |
-| Busy log | 32 | 1,000 | 0.02% | 0.6% |
-
-Short gaps bring more false hits, since more of their ranges end in a block of the finest scale that
-holds a key. If yours are short, give enough bits that `scales()` ends with a block width of 1.
-
 ## What's proved
+The compiler proves each of these for every input.
+
 **Keys**
 - A range that holds an added key is never called empty, whatever adding, merging, saving and
   loading follows, and whatever the probe budget. The same goes for a filter that got the key by a
@@ -217,48 +157,136 @@ holds a key. If yours are short, give enough bits that `scales()` ends with a bl
 - Making a filter fails only for a budget out of range, no widths, or a width or `expected_keys`
   below 1. A query fails only if its ends are swapped.
 - Planning, queries, saving and loading end, and no call panics, short of running out of memory.
-  But a `max_probes` below 0 or above 2^56, such as `Int.max_value()`, isn't a Size, so it panics in
-  your own code, before the call.
 
 **What the proofs leave out**
-- Forged bytes. They can hide keys that were added before saving, or give a wrong lowest or highest
-  key, and still load.
-- Other releases. That an earlier release's bytes load is only tested. Nothing proves that another
-  release divides the same arguments alike, so use `empty_like` to make a filter that you'll merge
-  with a loaded one.
-- How seldom false hits occur. Nothing proves that the hash is a good one, or that the division of
-  the bits suits your samples.
-- The memory around the scales' bits.
+- Forged bytes can hide keys that were added before saving, or give a wrong lowest or highest key,
+  and still load.
+- The proofs are about one release. Nothing proves that another divides the same arguments alike, so
+  use `empty_like` to make a filter that you'll merge with a loaded one.
+- Nothing proves that false hits are rare, that the hash is a good one, or that the division of the
+  bits suits your samples.
+- The budget and its proofs cover the scales' bits, and not the memory around them.
 
 ## What's only tested
-- How seldom false hits occur: on scattered keys (tests/accuracy.tests), on runs, bursts and even
-  ticks (tests/bursts.tests), and on a million keys in runs and bursts (test/real_size.stet). The
-  first table above and the timings come from the benchmark, which no test runs.
-- That the hash spreads keys evenly, and independently at each scale.
-- How well the division suits the samples. It's compared with plans for other widths and with an
-  even division, and its forecast is compared with real queries. It isn't always the best one.
-- That with plenty of bits for each expected key, every sample width is served, and none runs out of
+Tests check these on chosen and generated inputs. [The last section](#where-the-tests-are) says
+where they are.
+
+**False hits**
+- They're rare on scattered keys, on runs, bursts and even ticks, and on a million keys in runs and
+  bursts. The first table below and its timings come from the benchmark, which no test runs.
+- The hash spreads keys evenly, and independently at each scale.
+- The division suits the samples, though it isn't always the best one. It's compared with plans for
+  other widths and with an even division, and its forecast is compared with real queries.
+- With plenty of bits for each expected key, every sample width is served, and none runs out of
   probes beside a key.
-- That without `expected_keys`, a full filter has under 3% of false hits at each sample width, for
-  some 200 budgets and mixes (tests/capacity.tests). That it plans for about the most keys is only
-  tested as a lower limit on their number. That planning takes about a second is tested with a limit
-  of four (test/planning_time.stet).
-- That a filter with `expected_keys` has the same scales and bytes as in the last release
-  (tests/given_keys.tests).
-- That the budgets above for widths 1 and 86,400,000 are enough, for 1 to 100, 1,000 and 10,000
-  keys, and that the two tight mixes above can be told that way (tests/advice.tests).
-- That the order of the sample widths makes no difference.
-- Exactly how many probes a query takes, which is compared with a plain version at each budget, on
-  the range as it's cut down.
-- That the default is 1,024 probes, which reason a `BadPlan` gives, and each refusal's message.
-- That the same keys give the same bytes, however they were ordered, repeated or merged in, unless
-  just one filter's `bounds` is `:unknown`.
-- That filters which were saved in versions 1 and 2 still load with all their keys
-  (tests/saved_samples.tests), and that a reader in Python gets the same
-  answers from them (test/other_reader.py).
-- That a billion bits save and load in under two seconds each (test/billion_bits.stet), and that a
-  scale which claims more bits than are there is refused without taking that memory. Peak memory
-  was only measured by hand. The one in four billion is the usual figure for a 32-bit CRC.
+- Without `expected_keys`, a full filter has under 3% of false hits at each sample width, for some
+  200 budgets and mixes. That it plans for about the most keys is only tested as a lower limit on
+  their number, and that planning takes about a second is tested with a limit of four.
+- The budgets below for widths 1 and 86,400,000 are enough for 1 to 100, 1,000 and 10,000 keys, and
+  leaving out `expected_keys` shows that the two tight mixes below are tight.
+
+**Plans, queries and refusals**
+- Some 200 filters that are given their `expected_keys` save the same bytes as they did when the
+  package [went by the average](#filters-whose-number-of-keys-was-chosen-by-the-average).
+- The order of the sample widths makes no difference.
+- A query takes exactly as many probes as a plain version does, at each probe budget, on the range
+  as it's cut down.
+- The default is 1,024 probes, a `BadPlan` gives the right reason, and each refusal has its message.
+
+**Saved bytes**
+- The same keys give the same bytes, however they were ordered, repeated or merged in, unless just
+  one filter's `bounds` is `:unknown`.
+- Samples that the first releases of versions 1 and 2 saved still load with all their keys, and a
+  reader in Python gets the same answers from them.
+- A billion bits save and load in under two seconds each, and a scale that claims more bits than are
+  there is refused without taking that memory. Peak memory was only measured by hand. The one in
+  four billion is the usual figure for a 32-bit CRC.
+
+## Choosing a budget
+These are false hits on empty ranges, among a million random keys.
+
+| Bits per key | Sample widths | Far from keys | Within 4 widths of a key | Right after a key | Probes, far from keys |
+|-:|-|-:|-:|-:|-:|
+| 10 | 1 | 0.8% | 0.8% | 0.9% | 1 |
+| 16 | 16 | 0.7% | 0.8% | 0.9% | 9 |
+| 24 | 1,000 | 0.3% | 0.3% | 76% | 10 |
+| 24 | 1,000,000 | 0.2% | 0.3% | 100% | 10 |
+| 32 | 1, 60 and 3,600 | 0.02% | 0.04% | 0.2% | 7 |
+
+- Keys in one block of the finest scale can't be told apart, and wide samples get a coarse finest
+  scale. If your ranges often end right beside a key, add smaller widths in steps down to 1, and
+  more bits.
+- With too few bits for its `expected_keys`, the filter gives up on some widths to serve the others.
+  Rare ones tend to go first.
+- If the samples are far apart, the scales between them are only stored when there are bits to
+  spare. Until then, a wide range that holds or touches a key tends to run out of probes. Samples of
+  1 and 86,400,000 (a day in milliseconds) need 80 bits a key to avoid that, or 64 if you also
+  list 100, 10,000 and 1,000,000. **Either way, give at least 2,560 bits in all,** since each scale
+  takes whole words of 64 bits, however few the keys are.
+
+At that size a probe took about 25 ns and adding a key 15 to 65 ns. At 20 million keys, a probe took
+about 80 ns. To measure your machine, build with `stet build bench/main.stet -o tmp/bench`, and run
+`tmp/bench 1000000`.
+
+### Leaving out the expected keys
+The filter then plans for about the most keys at which **each sample width, however rare, gets at
+most about 2% of false hits**, or for one key if no number gets there. Running out of the default
+1,024 probes on an empty range counts as a false hit, but only taking many doesn't. Planning takes
+about a second at most, and a few milliseconds for a few narrow widths.
+
+- **One stray sample can lower the number of keys a lot.** 320,000 bits plan for 32,000 keys if each
+  sample is 1, and for 5,368 if just one in 10,000 is 1,000,000. So list only widths that matter.
+- The 2% is for scattered keys. It's about the ranges that start anywhere within four widths of a
+  key, taken together, and those farther off. It promises nothing for ranges that touch a key, as
+  the table shows. A filter of a few words can also do worse, by chance.
+
+### Is my budget tight?
+A filter that's given its `expected_keys` takes any budget without a warning, and **on a tight one,
+more bits or truer samples can do worse.** With widths 1, 60, 3,600 and 86,400, ranges of the widest
+got 22% of false hits at 16 bits a key, and 33% at 24. With another mix at 16 bits, leaving out a
+true sample cut the false hits from 14% to 9%.
+
+To tell, leave out `expected_keys`, and see whether the filter plans for as many keys as you have:
+`Filter(budget_bits, widths).expected_keys >= key_count`. If it doesn't, give it more bits or fewer
+widths. If it does, use that filter, or pass on its number, since another is divided differently.
+
+### Keys in runs and bursts
+These are false hits on empty ranges of the widest sample, among a million keys. The calendar's keys
+are busy minutes. The logs' are milliseconds, in bursts with pauses of up to 10 minutes (quiet) or
+2 seconds (busy). `stet run test/real_size.stet` prints them.
+
+| Keys | Bits per key | Sample widths | Anywhere in a gap | Touching a key |
+|-|-:|-|-:|-:|
+| Calendar | 12 | 30 and 60 | 7.7% | 50% |
+| Calendar | 16 | 30 and 60 | 0.4% | 1.3% |
+| Calendar | 24 | 30 and 60 | 0.02% | 0.2% |
+| Quiet log | 10 | 1 | 0.7% | 0.7% |
+| Quiet log | 24 | 1,000 | 0.01% | 75% |
+| Busy log | 24 | 1,000 | 1.8% | 75% |
+| Busy log | 24 | 1 and 1,000 | 0.2% | 1.3% |
+| Busy log | 32 | 1,000 | 0.02% | 0.6% |
+
+Short gaps bring more false hits, since more of their ranges end in a block of the finest scale that
+holds a key. If yours are short, give enough bits that `scales()` ends with a block width of 1.
+
+## Filters from older releases
+Two things have changed since the first release, and you can skip this section if you have no
+filters from before them.
+
+### Filters that were saved in version 1
+The first releases only knew version 1 of the format, which doesn't have the lowest and highest key.
+Such bytes load with all their keys, but `bounds` is `:unknown`, unless they have no keys. Queries
+then walk their whole range. That lasts through adding and saving, and **a filter that you merge one
+into becomes `:unknown` too.** To get the two keys, add all the keys to `loaded.empty_like()`.
+
+A filter that knows them is saved in version 2, which those releases refuse as an unknown version.
+
+### Filters whose number of keys was chosen by the average
+If you left out `expected_keys`, the package used to choose a number that served the samples on
+average, and it now goes by the width that fares worst. So **a filter that was planned by the
+average may not merge with a new one from the same arguments,** since it can have other scales. Its
+bytes, in either version, load as they were. To make a filter that merges with it, use
+`loaded.empty_like()`. This change didn't affect filters that are given their `expected_keys`.
 
 ## Where the tests are
 `stet prove` proves the claims, and `stet test --scripts` runs all three kinds of test.
