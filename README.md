@@ -305,7 +305,7 @@ bytes, in either version, load as they were. To make a filter that merges with i
 | Dividing the bits | plan.tests and forecast.tests, and tests/given_keys.tests, which pins the result |
 | Leaving out the expected keys | tests/capacity.tests and test/planning_time.stet |
 | False hits | tests/accuracy.tests, tests/bursts.tests and test/real_size.stet |
-| This page's advice on budgets | tests/advice.tests |
+| This page's advice and examples | tests/advice.tests and test/readme_examples.py |
 | The hash | scale.tests |
 | Saving and loading | tests/saving.tests, tests/damage.tests and test/billion_bits.stet |
 | Bytes that users already have | tests/saved_samples.tests and test/other_reader.py |
