@@ -129,7 +129,8 @@ fn checked_body(bytes: [u8]) -> [u8]? {
 }
 
 // Returns none unless the body lays out exactly one filter, which keeps the package's rules.
-fn read_filter(body: [u8], has_bounds: Bool) -> Filter? {
+// Without `inline`, small filters take about a tenth longer to load.
+inline fn read_filter(body: [u8], has_bounds: Bool) -> Filter? {
   // The marker and the version have been read already.
   proved require if body.size >= 32 {
     body.starts_with("RANGEFLT") and body.load_le32(8) == if has_bounds { 2 } else { 1 }
